@@ -1,0 +1,41 @@
+# Notes
+
+## Open questions
+- **Is it messages *or* a survey in a round?** The brief says "or", but also that the builders talk freely. So messages are never rationed by round, and a survey costs neither a message nor a span.
+- **Are the two surveys shared?** We take it that a game has two in all, and that each one gives both builders a reading of the same landmark.
+- **May a span be level?** The brief says "raise or lower". We count a rise of 0 as whole units too.
+- **Is giving up a finish?** We say no, so an abandoned game never shows its true heights.
+
+## Rules that must always hold
+Who may see and do what:
+- A visitor can read how to play, join and sign in, and nothing else.
+- Anyone who is signed in can host a game, and chooses how many spans each builder gets.
+- Whoever has a game's invitation can see who is hosting and the number of spans, and can take the free seat. A game has two builders, who are different people, and nobody loses their seat.
+- Only its two builders can see a game, play it, or read and write its messages. Staff and admins look after accounts, and see no more of a game than a stranger does.
+- Only I can read or change my notebook.
+
+Secrets:
+- Until the bridge is finished, I see heights only in my own unit. I'm never shown a true height, the size of either unit, my partner's bank, their spans or their readings. They can tell me whatever they like.
+- At the finish, we both see both halves at true scale, and the same miss.
+
+The deal:
+- The two units are different whole multiples of one hidden measure, the pebble.
+- The units, the banks, the landmarks and the number of spans never change during a game.
+- Every game is dealt with an exact meeting possible.
+
+Playing:
+- Each round, each of us places one span, which rises or falls by whole units. Nobody places their partner's span, and a round is built only when both have placed.
+- A span that has been built never changes, and nobody gets more spans than the host chose.
+- A game has at most two surveys. A survey measures one landmark for both of us, and always rounds down.
+- The miss is the difference between the true heights of the two tips.
+- Nobody writes a message in someone else's name, and a message is never changed.
+
+## Other rules that a user would notice
+- The host chooses from 3 to 8 spans, and builds from the west bank. A span rises or falls by at most 3 units.
+- A unit is from 3 to 9 pebbles, and its name says nothing about its size.
+- Heights are counted from the river. Each bank is a whole number of its builder's units high, and too high for the bridge to reach the water.
+- The banks are never level with each other, so building straight across always misses.
+- I can take my span back until my partner has placed theirs. They can see that I've placed it.
+- A survey is spent only when one builder suggests a landmark and the other agrees. A suggestion lapses when the round is built. There's at most one survey in a round, and a landmark is surveyed only once.
+- Taller landmarks come out of the mist in later rounds, and the tallest only in the last.
+- A move that was made on an out-of-date screen, for a round that's already built, is refused.
