@@ -8,3 +8,33 @@ pub type Spans = Int where fewest_spans <= it <= most_spans, "Choose from 3 to 8
 
 // The host builds from the west bank.
 pub type Side = west | east
+
+// The most units by which one span can rise or fall.
+pub const steepest = 3
+
+// A unit's size, in pebbles, is within these limits. Builders are told that much.
+pub const smallest_unit = 3
+pub const largest_unit = 9
+
+// What a builder's unit is called. Names are dealt apart from sizes, so one gives nothing away.
+pub table UnitName | one: Str | many: Str {
+  heron            | "heron"  | "herons"
+  oar              | "oar"    | "oars"
+  barrel           | "barrel" | "barrels"
+  otter            | "otter"  | "otters"
+  ladle            | "ladle"  | "ladles"
+  boot             | "boot"   | "boots"
+  fiddle           | "fiddle" | "fiddles"
+  broom            | "broom"  | "brooms"
+}
+
+// As in "1 heron" or "12 herons".
+pub fn UnitName.amount(self, count: Int) -> Text { count.with_noun(@one, @many) }
+
+// What can be surveyed, from the shortest to the tallest.
+pub table Landmark | title: Str {
+  willow           | "Willow"
+  mill             | "Mill"
+  tower            | "Tower"
+  crag             | "Crag"
+}

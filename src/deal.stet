@@ -1,0 +1,124 @@
+// A game's secrets, which are drawn at random when it's hosted and never change. True heights are
+// in pebbles, the hidden measure.
+must only panic explicitly
+
+import ../share/terms { Landmark, Side, Spans, UnitName, largest_unit, smallest_unit, steepest }
+
+pub type UnitSize = Int where smallest_unit <= it <= largest_unit
+
+// No deal comes near this limit. It's here so that sums and products can't overflow.
+pub type Height = Int where 1 <= it <= 10_000
+
+// `height` and `meeting` are in the bank's own units. `meeting` is where its half would end in the
+// exact meeting that the game was dealt around, though there are often others.
+pub data Bank { unit_name: UnitName, unit: UnitSize, height: Height, meeting: Height }
+
+// The landmarks' true heights.
+pub data Skyline { willow: Height, mill: Height, tower: Height, crag: Height }
+
+pub data Deal { spans: Spans, west: Bank, east: Bank, skyline: Skyline }
+  where west.unit != east.unit
+    and west.meeting * west.unit == east.meeting * east.unit
+    and is_fair(west, spans)
+    and is_fair(east, spans)
+
+// The meeting has to be within reach. The river mustn't be, since it's at 0 in every unit, and
+// builders could meet there without measuring anything.
+fn is_fair(bank: Bank, spans: Spans) -> Bool {
+  reach = spans * steepest
+  -reach <= bank.meeting - bank.height <= reach and bank.height > reach
+}
+
+pub fn Deal.bank(self, side: Side) -> Bank {
+  claim result == if side is :west { @west } else { @east }
+
+  match side {
+    :west => @west
+    :east => @east
+  }
+}
+
+pub fn Deal.true_height(self, landmark: Landmark) -> Height {
+  match landmark {
+    :willow => @skyline.willow
+    :mill => @skyline.mill
+    :tower => @skyline.tower
+    :crag => @skyline.crag
+  }
+}
+
+// What a survey of this landmark tells one builder.
+pub fn Deal.reading(self, side: Side, landmark: Landmark) -> Int {
+  // It's rounded down, so it's never too high, and it's short by less than one unit.
+  spec unit = @bank(side).unit
+  claim result * unit <= @true_height(landmark) < (result + 1) * unit
+
+  @true_height(landmark) / @bank(side).unit
+}
+
+// Deals backward from an exact meeting, with one bank above it and the other below.
+pub fn draw(spans: Spans) -> Deal {
+  claim result.spans == spans
+  claim result.west.height * result.west.unit != result.east.height * result.east.unit
+
+  (west_unit, east_unit) = draw_units()
+  (west_name, east_name) = draw_names()
+
+  // A bank is at most two units a span from the meeting, which leaves room for a wrong guess.
+  farthest = 2 * spans
+  lowest_meeting = farthest + spans * steepest + 1
+  multiple = lowest_meeting.ceil_div(min(west_unit, east_unit)) + between(0, 4)
+  (west_meeting, east_meeting) = (multiple * east_unit, multiple * west_unit)
+  (up, down) = (between(2, farthest), -between(2, farthest))
+  (west_offset, east_offset) = if between(0, 1) == 0 { (up, down) } else { (down, up) }
+  Deal {
+    spans,
+    west: bank_near(west_meeting, west_offset, west_unit, west_name),
+    east: bank_near(east_meeting, east_offset, east_unit, east_name),
+    skyline: draw_skyline(),
+  }
+}
+
+fn bank_near(meeting: Height, offset: Int, unit: UnitSize, unit_name: UnitName) -> Bank {
+  require 1 - meeting <= offset <= 10_000 - meeting
+
+  Bank { unit_name, unit, height: meeting + offset, meeting }
+}
+
+// The sizes in a pair have no common factor, so no easy conversion such as "two of mine" works.
+const unit_pairs: [(UnitSize, UnitSize)] = [
+  (3, 4), (3, 5), (3, 7), (3, 8), (4, 5), (4, 7), (4, 9), (5, 6),
+  (5, 7), (5, 8), (5, 9), (6, 7), (7, 8), (7, 9), (8, 9),
+]
+
+fn draw_units() -> (UnitSize, UnitSize) {
+  claim result.0 != result.1
+
+  (smaller, larger) = unit_pairs[Random.below(unit_pairs.size)]
+  if between(0, 1) == 0 { (smaller, larger) } else { (larger, smaller) }
+}
+
+fn draw_names() -> (UnitName, UnitName) {
+  claim result.0 != result.1
+
+  count = UnitName.all.size
+  first = Random.below(count)
+  (UnitName.all[first], UnitName.all[(first + between(1, count - 1)) % count])
+}
+
+// The taller a landmark is, the less that rounding down blurs the conversion.
+fn draw_skyline() -> Skyline {
+  Skyline {
+    willow: between(25, 50),
+    mill: between(60, 110),
+    tower: between(130, 220),
+    crag: between(320, 560),
+  }
+}
+
+fn between(low: Size, high: Size) -> Int {
+  require low <= high
+  claim low <= result <= high
+
+  low + Random.below(high - low + 1)
+}
