@@ -9,8 +9,17 @@ pub type Spans = Int where fewest_spans <= it <= most_spans, "Choose from 3 to 8
 // The host builds from the west bank.
 pub type Side = west | east
 
+pub fn Side.other(self) -> Side {
+  claim result != self
+
+  match self { :west => :east; :east => :west }
+}
+
 // The most units by which one span can rise or fall.
 pub const steepest = 3
+
+// How far one span rises, in its builder's units. It's negative for a span that falls.
+pub type Rise = Int where -steepest <= it <= steepest, "A span rises or falls by up to 3 units."
 
 // A unit's size, in pebbles, is within these limits. Builders are told that much.
 pub const smallest_unit = 3

@@ -1,0 +1,131 @@
+// The game itself, with no accounts or storage in it. Its fields are private, so the rest of the
+// server can only make legal moves.
+must only panic explicitly
+
+import calls
+import server/store
+import ../share/terms { Rise, Side, steepest }
+import ./deal { Deal }
+
+// The two spans that were built in one round.
+data Round { west: Rise, east: Rise }
+
+fn Round.rise(self, side: Side) -> Rise {
+  match side {
+    :west => @west
+    :east => @east
+  }
+}
+
+// The first span to be placed in a round waits for the other, and then both are built.
+data Placed { side: Side, rise: Rise }
+
+pub type Bridge { deal: Deal, rounds: List<Round> = [], placed: Placed? = none }
+  where rounds.size <= deal.spans
+
+pub Bridge is store.Row
+
+pub fn Bridge.new(deal: Deal) -> Bridge { Bridge { deal } }
+
+// The round that's being played, counted from 1.
+fn Bridge.round(self) -> Int { @rounds.size + 1 }
+
+pub fn Bridge.is_finished(self) -> Bool { @rounds.size == @deal.spans }
+
+fn Bridge.has_placed(self, side: Side) -> Bool { @placed is some(placed) and placed.side == side }
+
+// The height of the end of one half, in its own units.
+fn Bridge.tip(self, side: Side) -> Int {
+  claim result == @deal.bank(side).height + @rounds.sum(round => round.rise(side))
+  claim (result - @deal.bank(side).height).abs() <= @rounds.size * steepest
+
+  @deal.bank(side).height + @rounds.sum(round => round.rise(side))
+}
+
+// How many pebbles the west tip is above the east one. It's negative if it's below.
+fn Bridge.gap(self) -> Int {
+  @tip(:west) * @deal.west.unit - @tip(:east) * @deal.east.unit
+}
+
+// Each move names the round that its builder was looking at, since their screen may be behind.
+fn Bridge.check_round(self, round: Int) {
+  if @is_finished() { fail calls.invalid("This bridge is already finished.") }
+  if round != @round() {
+    fail calls.invalid("That round is over. Have a look at the new one before you move.")
+  }
+}
+
+pub fn Bridge.place(edit self, side: Side, round: Int, rise: Rise) {
+  claim succeeds == (not old @is_finished() and round == old @round() and not old @has_placed(side))
+  claim if fails { identical(self, old self) }
+  claim if succeeds { @follows(old self, side) }
+  claim if succeeds and old @placed is none { @placed == Placed { side, rise } }
+  claim if succeeds and old @placed is some(first) {
+    @tip(side) == old @tip(side) + rise and @tip(first.side) == old @tip(first.side) + first.rise
+  }
+
+  @check_round(round)
+  if @has_placed(side) {
+    fail calls.invalid("You've already placed this span. Take it back if you want to change it.")
+  }
+
+  first = @placed.take() else {
+    @placed = Placed { side, rise }
+    return
+  }
+
+  @rounds.push(match side {
+    :west => Round { west: rise, east: first.rise }
+    :east => Round { west: first.rise, east: rise }
+  })
+}
+
+pub fn Bridge.take_back(edit self, side: Side, round: Int) {
+  claim @follows(old self, side)
+  claim if succeeds { not @has_placed(side) }
+
+  if 1 <= round < @round() {
+    fail calls.invalid("Your partner has placed their span too, so yours is already built.")
+  }
+
+  @check_round(round)
+  if @has_placed(side) { @placed = none }
+}
+
+// Whether one move by `mover` may turn `earlier` into this. The store asks it of every change.
+pub fn Bridge.follows(self, earlier: Bridge, mover: Side) -> Bool {
+  if @deal != earlier.deal { return false }
+
+  partners_span = earlier.placed_by(mover.other())
+  if @rounds == earlier.rounds { return @placed_by(mover.other()) == partners_span }
+
+  // Otherwise one round has been added, and it has the span that the partner chose.
+  newest = @rounds.last() else return false
+  @rounds[..@rounds.size - 1] == earlier.rounds
+    and partners_span == newest.rise(mover.other())
+    and @placed is none
+}
+
+fn Bridge.placed_by(self, side: Side) -> Rise? {
+  if @placed is some(placed) and placed.side == side { placed.rise } else { none }
+}
+
+// Whatever the deal, there are legal moves that finish the bridge with no miss at all. Nothing but
+// a test calls this. It's here to be proved.
+pub fn can_meet_exactly(deal: Deal) -> Bool fails nothing {
+  claim result
+
+  var bridge = Bridge(deal)
+  for built in 0..deal.spans {
+    invariant bridge.deal == deal and bridge.rounds.size == built and bridge.placed is none
+    invariant (deal.west.meeting - bridge.tip(:west)).abs() <= (deal.spans - built) * steepest
+    invariant (deal.east.meeting - bridge.tip(:east)).abs() <= (deal.spans - built) * steepest
+
+    west_rise = (deal.west.meeting - bridge.tip(:west)).clamp(-steepest, steepest)
+    east_rise = (deal.east.meeting - bridge.tip(:east)).clamp(-steepest, steepest)
+    bridge.place(:west, built + 1, west_rise) catch _ { return false }
+    bridge.place(:east, built + 1, east_rise) catch _ { return false }
+  }
+
+  bridge.is_finished() and bridge.gap() == 0
+}
