@@ -12,7 +12,10 @@ pub type Side = west | east
 pub fn Side.other(self) -> Side {
   claim result != self
 
-  match self { :west => :east; :east => :west }
+  match self {
+    :west => :east
+    :east => :west
+  }
 }
 
 // The most units by which one span can rise or fall.

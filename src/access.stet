@@ -1,11 +1,20 @@
 // Who may see and do what. Queries and mutations get their rows from these functions, and don't
 // test the user themselves.
+import calls
 import server/backend { User }
+import ../share/invitation_code
 import ../share/terms { Side }
 import ./state { Game, State }
 
 // A builder's place in a game. Only this module can make one, so no export can skip the check.
 pub check Seat { pub readonly id: Text, pub readonly game: Game, pub readonly side: Side }
+
+// A stranger gets the same answer as for a game that doesn't exist.
+pub fn seat(db: State, user: User, id: Str) -> Seat {
+  claim succeeds == (db.games.row(id) is some(game) and game.side_of(user.id) is not none)
+
+  find_seat(db, user.id, id) else fail calls.not_found("You have no such game.")
+}
 
 // The user's seats in all of their games, newest first.
 pub fn seats(db: State, user: User) -> List<Seat> {
@@ -16,4 +25,22 @@ pub fn seats(db: State, user: User) -> List<Seat> {
 fn find_seat(db: State, user_id: Str, id: Str) -> Seat? {
   game = try db.games.get(id)
   Seat { id, side: try game.side_of(user_id), game }
+}
+
+pub fn Seat.partner_id(self) -> Text? {
+  match @side {
+    :west => @game.guest_id
+    :east => @game.host_id
+  }
+}
+
+// Returns the id and the game that a code invites the user to, or that they're already in.
+pub fn invitation(db: State, user: User, code: Str) -> (Text, Game) {
+  (id, game) = db.games.find(it => it.code, invitation_code.plain(code))
+    else fail calls.not_found("No game has that code. Check it, or ask your friend for a new one.")
+  if game.guest_id is not none and game.side_of(user.id) is none {
+    fail calls.forbidden("Someone else has already joined that game.")
+  }
+
+  (id, game)
 }

@@ -5,6 +5,7 @@ import ./account { joined, signed_in }
 import ./main { play }
 import ./people { invited }
 import ./lobby
+import ./lobby { begin }
 
 // This fails if a user can see or change what's another's, or use what's only for staff. It finds
 // each export by itself.
@@ -13,6 +14,11 @@ test "each route keeps users apart" with scenarios {
   access_test.run(play, set_up_users, [
     :shared("/_calls/account/join"),
     :shared("/_calls/reset/*"),
+
+    // An invitation works for whoever has its code.
+    :shared_input("/_calls/lobby/invitation", "code"),
+    :shared_input("/_calls/lobby/join", "code"),
+    :grants_access("/_calls/lobby/join"),
   ])
 }
 
@@ -22,7 +28,7 @@ test "only staff can tell what a member's email address is" with scenarios {
   set_time_limit(5m)
   two_worlds.run(play, worlds => {
     (admin, (bo, _)) = (signed_in("admin"), invited("bo"))
-    _ = bo.send(Server.lobby.host(3))
+    _ = (begin(admin, bo), admin.send(Server.lobby.host(3)), bo.send(Server.lobby.host(3)))
     _ = worlds.secretly_either(
       owner: admin,
       outsiders: [bo, anonymous()],
@@ -45,7 +51,7 @@ fn set_up_users(name: Str) -> Customer {
   expect signed_out.post("/_calls/sign_out", "").status() == 204
   ((clerk, _), (leaver, leaver_id)) =
     (invited("clerk-{name}", :staff), invited("left-{name}", :staff))
-  _ = user.send(Server.lobby.host(3))
+  _ = (begin(leaver, user), user.send(Server.lobby.host(3)))
   Customer {
     people: [user],
     staff: [copy admin, copy clerk],  // They may see every user's data.

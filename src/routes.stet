@@ -5,6 +5,7 @@ import ./account
 import ./account_mail
 import ./lobby
 import ./people
+import ./playing
 import ./reset
 import ./state { database }
 
@@ -19,6 +20,7 @@ pub fn config() -> http.Config {
 pub fn add(edit router: backend.Router) {
   account.add_routes(edit router)
   lobby.add_routes(edit router)
+  playing.add_routes(edit router)
   people.add_routes(edit router)
   reset.add_routes(edit router)
   backend.add_sign_out(edit router, database)

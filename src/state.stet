@@ -3,6 +3,7 @@
 import server/members
 import server/saved_state
 import server/store
+import ../share/invitation_code
 import ../share/terms { Side, Spans }
 import ./roles { Role }
 
@@ -11,8 +12,13 @@ pub type UserName = Text
   where not it.is_blank() and it.char_count() <= 100, "Enter a name of up to 100 characters."
 
 // Who is playing. `guest_id` is none until someone takes the second seat.
-pub data Game { host_id: Text, guest_id: Text? = none, spans: Spans, hosted_at: Moment }
-  where guest_id != some(host_id)
+pub data Game {
+  host_id: Text,
+  guest_id: Text? = none,
+  spans: Spans,
+  invitation_code: Text,
+  hosted_at: Moment,
+} where guest_id != some(host_id)
 
 pub fn Game.side_of(self, user_id: Str) -> Side? {
   // The rules and the code both call this, so only these claims would notice a mistake in it.
@@ -23,10 +29,11 @@ pub fn Game.side_of(self, user_id: Str) -> Side? {
   if @guest_id is some(guest_id) and guest_id == user_id { :east } else { none }
 }
 
-pub data GameIndexes { builder: store.Index<Text> }
+pub data GameIndexes { builder: store.Index<Text>, code: store.Index<Text> }
 
 pub GameIndexes is store.Indexes<Text, Game> {
   fn add_keys(edit self, _id: Text, game: Game) {
+    @code.add_unique(invitation_code.plain(game.invitation_code))
     @builder.add(game.host_id)
     if game.guest_id is some(guest_id) { @builder.add(guest_id) }
   }
@@ -69,8 +76,24 @@ pub State is saved_state.Stored {
       only_own_name or tx.role >= Role.staff.rank(),
     )
 
-    is_own_game = games.all_new_values(before.games, game => game.host_id, id => id == tx.user_id)
-    kept_hosts = tx.keeps_rule("nobody hosts a game in someone else's name", is_own_game)
-    proved require kept_hosts
+    is_fair_change = games.all_changes(before.games, (_, old_game, new_game) => {
+      may_change_game(tx.user_id, old_game, new_game)
+    })
+
+    kept_seats = tx.keeps_rule("people take only free seats, and keep them", is_fair_change)
+    proved require kept_seats
+  }
+}
+
+// A game is none before it's hosted, and after it's canceled.
+fn may_change_game(user_id: Str, old_game: Game?, new_game: Game?) -> Bool {
+  match (old_game, new_game) {
+    (none, none) => true
+    (none, some(hosted)) => hosted.host_id == user_id and hosted.guest_id is none
+    (some(canceled), none) => canceled.host_id == user_id and canceled.guest_id is none
+    (some(was), some(now)) => now.host_id == was.host_id
+      and now.spans == was.spans
+      and now.guest_id == (was.guest_id else user_id)
+      and now.side_of(user_id) is not none
   }
 }

@@ -1,13 +1,16 @@
 // These tests break each rule in `State.rules` on purpose. The mutations never do, so nothing else
 // would notice if a rule were weakened or removed.
 
-fn anns_game() -> Game { Game { host_id: "ann", spans: 3, hosted_at: Moment.epoch() } }
+fn anns_game(guest_id: Text? = none, code: Str = "A") -> Game {
+  Game { host_id: "ann", guest_id, spans: 3, invitation_code: code, hosted_at: Moment.epoch() }
+}
 
 // Returns whether the rules let `user_id` make this edit, starting from a State in which Ann has
-// hosted a game.
+// hosted the game "open", which has a free seat, and "full", which she plays with Bo.
 fn is_allowed(user_id: Str, role: Int = 0, make_edit: fn(edit State)) -> Bool {
   var before = State {}
-  before.games.insert("1", anns_game())
+  before.games.insert("open", anns_game(none, "A"))
+  before.games.insert("full", anns_game("bo", "B"))
   var after = copy before, tx = saved_state.fake_tx(user_id, Moment.epoch(), role)
   make_edit(edit after)
   saved_state.run_rules(before, after, edit tx)
@@ -20,7 +23,23 @@ test "only staff can set someone else's name" {
   expect is_allowed("bo", Role.staff.rank(), current => current.names.put("ann", "Ann"))
 }
 
-test "nobody hosts a game in someone else's name" {
-  expect is_allowed("ann", current => current.games.put("2", anns_game()))
-  expect not is_allowed("bo", current => current.games.put("2", anns_game()))
+test "nobody hosts a game in someone else's name, or seats a stranger in it" {
+  expect is_allowed("ann", current => current.games.put("new", anns_game(none, "C")))
+  expect not is_allowed("bo", current => current.games.put("new", anns_game(none, "C")))
+  expect not is_allowed("ann", current => current.games.put("new", anns_game("cy", "C")))
+  expect not is_allowed("ann", current => current.games.put("open", anns_game("cy", "A")))
+}
+
+test "people take only free seats, and keep them" {
+  expect is_allowed("cy", current => current.games.put("open", anns_game("cy", "A")))
+  expect not is_allowed("cy", current => current.games.put("full", anns_game("cy", "B")))
+  expect not is_allowed("ann", current => current.games.put("full", anns_game(none, "B")))
+  longer = Game { ..anns_game("bo", "B"), spans: 4 }
+  expect not is_allowed("ann", current => current.games.put("full", longer))
+}
+
+test "only its host cancels a game, and only while the seat is free" {
+  expect is_allowed("ann", current => current.games.remove("open"))
+  expect not is_allowed("bo", current => current.games.remove("open"))
+  expect not is_allowed(each("ann", "bo"), current => current.games.remove("full"))
 }

@@ -1,16 +1,48 @@
 // The first screen, where a builder starts a game or returns to one.
+import calls
+import router
+import ../../share/invitation_code
 import ../../src/lobby
 import ./host_form { HostForm }
-import ./layout { Shell }
+import ./layout { Field, Shell }
 
 view HomeScreen() at "/" in Shell {
   live games = await Server.lobby.games()
 
   <main class="flow">
     <h1>"Your games"</h1>
-    <HostForm label="Deal a game" on.host={_ = await Server.lobby.host(value)}/>
+    <div class="columns">
+      <section class="card stack wide">
+        <h2>"Host a game"</h2>
+        <HostForm
+          label="Deal a game"
+          on.host={router.push("/games/{await Server.lobby.host(value)}")}
+        />
+      </section>
+      <section class="card stack"><h2>"Join a friend"</h2><CodeForm/></section>
+    </div>
     <ul class="list">
-      for game in @games { <li>"{game.spans} spans each"</li> }
+      for game in @games {
+        <li><a href="/games/{game.id}">"{game.spans} spans each"</a></li>
+      }
     </ul>
   </main>
+}
+
+view CodeForm() {
+  // This asks first, so that a mistyped code is reported here, where it can be corrected.
+  action open(code: Text) {
+    skip if running
+
+    _ = await Server.lobby.invitation(code) catch refusal {
+      fail calls.invalid(refusal.message, field: "code")
+    }
+
+    router.push("/join/{invitation_code.plain(code)}")
+  }
+
+  <form on.submit={open(form)}>
+    <Field label="Invitation code" name="code" placeholder="K7QM-2X9D" autocomplete="off" required/>
+    <button>"Find the game"</button>
+  </form>
 }

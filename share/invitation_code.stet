@@ -1,0 +1,27 @@
+// The code that lets someone take a game's second seat. It's short enough to read out.
+
+// These leave out the characters that are easily mistaken for each other.
+const alphabet = "ABCDEFGHJKMNPQRSTUVWXYZ23456789"
+
+// Returns a code such as "K7QM-2X9D".
+pub fn draw() -> Text { "{draw_group()}-{draw_group()}" }
+
+fn draw_group() -> Text {
+  var group = ""
+  for _ in 0..4 { group.push(alphabet[Random.below(alphabet.size)]) }
+  group
+}
+
+// Returns what a code is looked up by. Case, spaces and hyphens don't matter, and a whole
+// invitation link will do too.
+pub fn plain(typed: Str) -> Text {
+  code = typed.cut_last('/').1 else typed
+  code.trim().upper_ascii().replace("-", "").replace(" ", "")
+}
+
+test plain {
+  "K7QM-2X9D"                          => "K7QM2X9D"
+  " k7qm 2x9d "                        => "K7QM2X9D"
+  "https://app.example/join/K7QM-2X9D" => "K7QM2X9D"
+  ""                                   => ""
+}
