@@ -2,8 +2,12 @@
 // test the user themselves.
 import calls
 import server/backend { User }
+import server/private_rows
+import server/private_rows { Private }
 import ../share/invitation_code
+import ../share/sight { Sight }
 import ../share/terms { Side }
+import ./bridge { Bridge }
 import ./state { Game, State }
 
 // A builder's place in a game. Only this module can make one, so no export can skip the check.
@@ -43,4 +47,31 @@ pub fn invitation(db: State, user: User, code: Str) -> (Text, Game) {
   }
 
   (id, game)
+}
+
+// ## The bridge
+
+// Looks inside a row that belongs to this seat's game. It panics for any other.
+pub fn Seat.open<T: Copy + Owned>(self, row: Private<T>) -> T {
+  claim row.owner == @id
+
+  copy (row.read(private_rows.read_as(@id)) else panic("that row is another game's"))
+}
+
+fn Seat.bridge(self, db: State) -> Bridge {
+  @open(db.bridges.get(@id) else panic("a game is saved with its bridge"))
+}
+
+pub fn Seat.sight(self, db: State) -> Sight { @bridge(db).sight(@side) }
+
+pub fn Seat.check_in_play(self) {
+  if @game.guest_id is none { fail calls.invalid("Wait for a partner to join first.") }
+}
+
+// Saves the bridge as `make_move` leaves it. That is given the side that this builder plays.
+pub fn Seat.move(self, edit db: State, make_move: fn(edit Bridge, Side) fails calls.CallError) {
+  @check_in_play()
+  var bridge = @bridge(db)
+  make_move(edit bridge, @side)
+  db.bridges.put(@id, Private(@id, bridge))
 }

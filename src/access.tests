@@ -1,9 +1,11 @@
 import server/access_test { Customer }
-import server/scenarios { anonymous }
+import server/scenarios { TestClient, anonymous }
 import server/two_worlds
 import ./account { joined, signed_in }
 import ./main { play }
 import ./people { invited }
+import ./playing
+import ./playing { play_round }
 import ./lobby
 import ./lobby { begin }
 
@@ -28,7 +30,7 @@ test "only staff can tell what a member's email address is" with scenarios {
   set_time_limit(5m)
   two_worlds.run(play, worlds => {
     (admin, (bo, _)) = (signed_in("admin"), invited("bo"))
-    _ = (begin(admin, bo), admin.send(Server.lobby.host(3)), bo.send(Server.lobby.host(3)))
+    _ = try_everything(admin, bo)
     _ = worlds.secretly_either(
       owner: admin,
       outsiders: [bo, anonymous()],
@@ -51,7 +53,9 @@ fn set_up_users(name: Str) -> Customer {
   expect signed_out.post("/_calls/sign_out", "").status() == 204
   ((clerk, _), (leaver, leaver_id)) =
     (invited("clerk-{name}", :staff), invited("left-{name}", :staff))
-  _ = (begin(leaver, user), user.send(Server.lobby.host(3)))
+  (id, _) = (begin(leaver, user), user.send(Server.lobby.host(3)))
+  user.send(Server.playing.place(id, 1, 2))
+  user.send(Server.playing.take_back(id, 1))
   Customer {
     people: [user],
     staff: [copy admin, copy clerk],  // They may see every user's data.
@@ -59,4 +63,14 @@ fn set_up_users(name: Str) -> Customer {
     refused: [(signed_out, "/_calls/account/my_name"), (clerk, only_for_admins)],
     leavers: [(leaver, admin.new_call(Server.people.set_disabled(leaver_id, true)))],
   }
+}
+
+// Makes each call once, since two_worlds can't make up all of their arguments. It returns the id of
+// a game in which both have placed one span.
+fn try_everything(host: TestClient, guest: TestClient) -> Text {
+  guest.send(Server.lobby.cancel(guest.send(Server.lobby.host(3))))
+  id = begin(host, guest)
+  guest.send(Server.playing.take_back(id, 1))
+  play_round(host, guest, id, 1, -2)
+  id
 }

@@ -1,9 +1,12 @@
 // The game itself, with no accounts or storage in it. Its fields are private, so the rest of the
-// server can only make legal moves.
+// server can only make legal moves, and see what showing.stet shows.
+part showing
+
 must only panic explicitly
 
 import calls
 import server/store
+import ../share/sight { Half, Sight }
 import ../share/terms { Rise, Side, steepest }
 import ./deal { Deal }
 
@@ -29,6 +32,9 @@ pub fn Bridge.new(deal: Deal) -> Bridge { Bridge { deal } }
 
 // The round that's being played, counted from 1.
 fn Bridge.round(self) -> Int { @rounds.size + 1 }
+
+// Whether this is a new bridge with that many spans, in which nobody has moved.
+pub fn Bridge.is_fresh(self, spans: Int) -> Bool { self == Bridge(@deal) and @deal.spans == spans }
 
 pub fn Bridge.is_finished(self) -> Bool { @rounds.size == @deal.spans }
 

@@ -1,10 +1,14 @@
 // Hosting a game, joining one, and the list of a builder's own.
 import calls
 import server/backend { After, Tx, User }
+import server/private_rows { Private }
 import ../share/invitation_code
 import ../share/terms { Side, Spans }
 import ./access
 import ./account
+import ./bridge { Bridge }
+import ./deal
+import ./deal { Deal }
 import ./state { Game, State }
 
 pub data ListedGame { key id: Text, side: Side, partner: Text?, spans: Int, hosted_at: Moment }
@@ -24,10 +28,10 @@ const most_open_invitations = 10
 
 // Returns the new game's id. A transaction can't draw random numbers, so they're drawn first.
 export mutation host(_: User, spans: Spans) -> After<Hosting, Text> {
-  After(Hosting { spans, code: invitation_code.draw() })
+  After(Hosting { deal: deal.draw(spans), code: invitation_code.draw() })
 }
 
-data Hosting { spans: Spans, code: Text }
+data Hosting { deal: Deal, code: Text }
 
 Hosting is backend.Change {
   fn save(self, user: User, edit db: State, edit tx: Tx) -> Text {
@@ -36,13 +40,9 @@ Hosting is backend.Change {
     }
 
     id = tx.new_id()
-    db.games.insert(id, Game {
-      host_id: user.id,
-      spans: @spans,
-      invitation_code: @code,
-      hosted_at: tx.now,
-    })
-
+    game = Game { host_id: user.id, spans: @deal.spans, invitation_code: @code, hosted_at: tx.now }
+    db.games.insert(id, game)
+    db.bridges.insert(id, Private(id, Bridge(@deal)))
     id
   }
 }
@@ -53,6 +53,7 @@ export mutation cancel(user: User, edit db: State, id: Text) {
   }
 
   db.games.remove(id)
+  db.bridges.remove(id)
 }
 
 // `own_game_id` is for someone who is already one of the game's builders.

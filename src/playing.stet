@@ -1,18 +1,28 @@
 // One game, as one of its builders sees it.
 import server/backend { User }
+import ../share/sight { Sight }
+import ../share/terms { Rise }
 import ./access
 import ./account
 import ./state { State }
 
 // `partner` is none until someone has joined.
-pub data Board { id: Text, partner: Text?, spans: Int, invitation_code: Text }
+pub data Board { id: Text, partner: Text?, invitation_code: Text, sight: Sight }
 
 export query board(user: User, db: State, id: Text) -> Board {
   seat = access.seat(db, user, id)
   Board {
     id,
     partner: seat.partner_id().map(partner_id => account.name_of(db, partner_id)),
-    spans: seat.game.spans,
     invitation_code: seat.game.invitation_code,
+    sight: seat.sight(db),
   }
+}
+
+export mutation place(user: User, edit db: State, id: Text, round: Int, rise: Rise) {
+  access.seat(db, user, id).move(edit db, (edit bridge, side) => bridge.place(side, round, rise))
+}
+
+export mutation take_back(user: User, edit db: State, id: Text, round: Int) {
+  access.seat(db, user, id).move(edit db, (edit bridge, side) => bridge.take_back(side, round))
 }

@@ -1,10 +1,13 @@
 // What the server saves, and the rules that it follows. Rows are held in memory, and each change is
 // synced to a log on disk before the reply is sent.
 import server/members
+import server/private_rows
+import server/private_rows { Private }
 import server/saved_state
 import server/store
 import ../share/invitation_code
 import ../share/terms { Side, Spans }
+import ./bridge { Bridge }
 import ./roles { Role }
 
 // A form shows the message that follows each `where`.
@@ -43,6 +46,9 @@ pub type State {
   // By user id. Show these to others, and not email addresses.
   pub names: store.Table<Text, UserName> = store.Table(),
   pub games: store.Table<Text, Game, store.InMemory, GameIndexes> = store.Table(),  // by id
+
+  // By game id. The game is each row's owner too, so it takes a seat in that game to read one.
+  pub bridges: store.Table<Text, Private<Bridge>> = store.Table(),
 }
 
 pub State is store.Tables
@@ -68,7 +74,7 @@ pub State is saved_state.Stored {
   // This runs after every change, whichever mutation, job or sign-up made it. If a rule is broken,
   // nothing is saved. state.tests breaks each one on purpose.
   fn rules(before: State, after: State, edit tx: saved_state.Tx) {
-    State { names, games } = after
+    State { names, games, bridges } = after
 
     only_own_name = names.all_changes(before.names, (member_id, _, _) => member_id == tx.user_id)
     tx.guard_rule(
@@ -82,6 +88,13 @@ pub State is saved_state.Stored {
 
     kept_seats = tx.keeps_rule("people take only free seats, and keep them", is_fair_change)
     proved require kept_seats
+
+    is_fair_move = bridges.all_changes(before.bridges, (id, old_row, new_row) => {
+      may_change_bridge(tx.user_id, games.get(id), opened(old_row, id), opened(new_row, id))
+    })
+
+    kept_bridges = tx.keeps_rule("a bridge changes only by one builder's legal move", is_fair_move)
+    proved require kept_bridges
   }
 }
 
@@ -96,4 +109,18 @@ fn may_change_game(user_id: Str, old_game: Game?, new_game: Game?) -> Bool {
       and now.guest_id == (was.guest_id else user_id)
       and now.side_of(user_id) is not none
   }
+}
+
+// `game` is as the change leaves it.
+fn may_change_bridge(user_id: Str, game: Game?, old_bridge: Bridge?, new_bridge: Bridge?) -> Bool {
+  current = game else return new_bridge is none
+  side = current.side_of(user_id) else return false
+  now = new_bridge else return false
+  was = old_bridge else return now.is_fresh(current.spans)
+  current.guest_id is not none and now.follows(was, side)
+}
+
+fn opened<T: Copy + Owned>(row: Private<T>?, owner: Str) -> T? {
+  stored = try row
+  copy try stored.read(private_rows.read_as(owner))
 }

@@ -1,6 +1,8 @@
 // These tests break each rule in `State.rules` on purpose. The mutations never do, so nothing else
 // would notice if a rule were weakened or removed.
 
+import ./bridge { built }
+
 fn anns_game(guest_id: Text? = none, code: Str = "A") -> Game {
   Game { host_id: "ann", guest_id, spans: 3, invitation_code: code, hosted_at: Moment.epoch() }
 }
@@ -11,6 +13,7 @@ fn is_allowed(user_id: Str, role: Int = 0, make_edit: fn(edit State)) -> Bool {
   var before = State {}
   before.games.insert("open", anns_game(none, "A"))
   before.games.insert("full", anns_game("bo", "B"))
+  for id in ["open", "full"] { before.bridges.insert(id, Private(id, built([]))) }
   var after = copy before, tx = saved_state.fake_tx(user_id, Moment.epoch(), role)
   make_edit(edit after)
   saved_state.run_rules(before, after, edit tx)
@@ -42,4 +45,27 @@ test "only its host cancels a game, and only while the seat is free" {
   expect is_allowed("ann", current => current.games.remove("open"))
   expect not is_allowed("bo", current => current.games.remove("open"))
   expect not is_allowed(each("ann", "bo"), current => current.games.remove("full"))
+}
+
+test "a bridge changes only by one builder's legal move" {
+  var moved = built([])
+  moved.place(:west, 1, 2)
+  expect is_allowed("ann", current => current.bridges.put("full", Private("full", moved)))
+  expect not is_allowed(
+    each("bo", "cy"),
+    current => current.bridges.put("full", Private("full", moved)),
+  )
+  expect not is_allowed("ann", current => current.bridges.put("open", Private("open", moved)))
+  expect not is_allowed("ann", current => current.bridges.put("full", Private("open", moved)))
+  expect not is_allowed("ann", current => current.bridges.remove("full"))
+}
+
+test "a new game's bridge has no moves in it" {
+  is_started = each(false, true)
+  is_saved = is_allowed("ann", current => {
+    current.games.put("new", anns_game(none, "C"))
+    current.bridges.put("new", Private("new", if is_started { built([(1, 1)]) } else { built([]) }))
+  })
+
+  expect is_saved == not is_started
 }

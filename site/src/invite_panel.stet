@@ -8,8 +8,11 @@ import ../../src/lobby
 import ../../src/playing { Board }
 
 pub view InvitePanel(board: Board) {
-  var origin: Text = window.origin
+  var origin = ""
   live link = "{@origin}/join/{board.invitation_code}"
+
+  // The server draws this screen first, and only a browser knows the site's address.
+  task find_origin { @origin = window.origin }
 
   action copy_link() {
     skip if running
