@@ -13,10 +13,15 @@
 .west { --side: var(--west) }
 .east { --side: var(--east) }
 
+h1, h2 { overflow-wrap: anywhere }
+
 .brand { font-family: var(--font-heading); font-size: 1.1rem; white-space: nowrap }
 .brand .mark { width: 2rem; height: auto; flex: none }
 .mark path { fill: none; stroke: var(--side); stroke-width: 3; stroke-linecap: round; stroke-linejoin: round }
 .account { display: flex; align-items: center; gap: .5rem; color: inherit; text-decoration: none }
+
+/* A card whose picture goes right up to its edges. */
+.card.scene { padding: 0; overflow: hidden }
 
 /* A row of buttons, of which one is chosen. */
 .choices { display: grid; grid-auto-flow: column; grid-auto-columns: 1fr; gap: .375rem }

@@ -1,5 +1,6 @@
 import tasks
-import server/scenarios { TestClient, kill, start }
+import test_tabs { css }
+import server/scenarios { TestClient, becomes_true, kill, start, wait }
 import ./account { joined, signed_in }
 import ./lobby
 import ./lobby { begin }
@@ -95,5 +96,77 @@ test "a span that's taken back as the partner places is either built or gone" {
         expect west.half.rises == [2] and replies[0].contains("already built")
       }
     })
+  })
+}
+
+// ## Through the page
+
+test "two builders play a round, and each sees only their own half" with test_tabs {
+  play(() => {
+    (ann, bo) = (joined("ann"), joined("bo"))
+    id = begin(ann, bo)
+    (west, east) = (sight_of(ann, id).half, sight_of(bo, id).half)
+    (host, guest) = (ann.open_tab("/games/{id}"), bo.open_tab("/games/{id}"))
+    expect host.is_visible("You measure in {west.unit_name.many}, and bo in {east.unit_name.many}.")
+    expect host.is_visible("Round 1 of 3") and host.is_disabled("Place span 1")
+
+    host.click("Raise by 2")
+    expect host.texts(css("text.figure")) == ["{west.bank + 2}", "{west.bank}"]
+    host.click("Place span 1")
+    expect host.has_text(css("main"), "Your span rises by 2 {west.unit_name.many}.")
+    expect becomes_true(5s, () => guest.is_visible("ann has placed a span"))
+    guest.click("Lower by 3")
+    guest.click("Place span 1")
+
+    expect becomes_true(5s, () => host.is_visible("Round 2 of 3"))
+    expect host.is_visible("Your tip is at {west.bank + 2} {west.unit_name.many}")
+    expect host.texts(css("text.figure")) == ["{west.bank}", "{west.bank + 2}"]
+    expect guest.texts(css("text.figure")) == ["{east.bank}", "{east.bank - 3}"]
+    expect host.count(css(".half.east")) == 0 and guest.count(css(".half.west")) == 0
+    expect guest.is_disabled("Place span 2")
+  })
+}
+
+test "a builder takes a span back and places another" with test_tabs {
+  play(() => {
+    (ann, bo) = (joined("ann"), joined("bo"))
+    id = begin(ann, bo)
+    tab = ann.open_tab("/games/{id}")
+    tab.click("Lower by 1")
+    tab.click("Place span 1")
+    expect tab.has_text(css("main"), "falls by 1 {sight_of(ann, id).half.unit_name.one}.")
+    tab.click("Take it back")
+    tab.click("Keep level")
+    tab.click("Place span 1")
+    expect tab.has_text(css("main"), "Your span is level.") and sight_of(ann, id).placed == 0
+  })
+}
+
+test "a span is placed once, whatever the network does" with test_tabs {
+  play(() => {
+    (ann, bo) = (joined("ann"), joined("bo"))
+    id = begin(ann, bo)
+    bo.send(Server.playing.place(id, 1, 0))
+    tab = ann.open_tab("/games/{id}")
+    tab.click("Raise by 1")
+    tab.set_network(each(:lost_request(1), :lost_reply(1), :repeat(5s)))
+    tab.click("Place span 1")
+    wait(45s)
+    expect sight_of(ann, id).half.rises == [1] and sight_of(ann, id).placed is none
+    expect tab.is_visible("Round 2 of 3") and not tab.has_text(css("body"), "round is over")
+  })
+}
+
+test "a span that arrives after its round isn't used in the next" with test_tabs {
+  play(() => {
+    (ann, bo) = (joined("ann"), joined("bo"))
+    id = begin(ann, bo)
+    tab = ann.open_tab("/games/{id}")
+    tab.click("Raise by 3")
+    tab.set_network(:late_request(2s))
+    tab.click("Place span 1")
+    play_round(ann, bo, id, -1, 0)
+    expect becomes_true(10s, () => tab.has_text(css("body"), "That round is over."))
+    expect sight_of(ann, id).half.rises == [-1] and sight_of(ann, id).placed is none
   })
 }

@@ -1,0 +1,13 @@
+.controls { display: grid; gap: .75rem; padding: 1rem 1.25rem 1.25rem }
+header { display: flex; flex-wrap: wrap; align-items: baseline; justify-content: space-between; gap: .25rem 1rem }
+h2 b { color: var(--side) }
+
+form, .placed { display: flex; flex-flow: row wrap; align-items: center; gap: .75rem; min-height: 3.75rem }
+.choices { flex: 4 1 19rem }
+.choices > button { flex-direction: column; gap: 0; height: 3.75rem }
+.choices svg { width: 1.6rem; height: auto; stroke: currentColor; stroke-width: 2.5; stroke-linecap: round }
+form > .primary { flex: 1 1 9rem; align-self: stretch; min-height: 2.75rem; margin: 0 }
+.placed p { flex: 1 1 14rem }
+
+/* The east half is built from right to left, so its slopes are mirrored. */
+:global(.east) .choices svg { scale: -1 1 }
