@@ -1,14 +1,14 @@
 // The code that lets someone take a game's second seat. It's short enough to read out.
 
-// These leave out the characters that are easily mistaken for each other.
-const alphabet = "ABCDEFGHJKMNPQRSTUVWXYZ23456789"
+// These leave out I, 1, O and 0, which are easily mistaken for each other.
+const alphabet = "ABCDEFGHJKLMNPQRSTUVWXYZ23456789"
 
 // Returns a code such as "K7QM-2X9D".
 pub fn draw() -> Text { "{draw_group()}-{draw_group()}" }
 
 fn draw_group() -> Text {
   var group = ""
-  for _ in 0..4 { group.push(alphabet[Random.below(alphabet.size)]) }
+  for byte in Random.bytes(4) { group.push(alphabet[Int(byte) % alphabet.size]) }
   group
 }
 
