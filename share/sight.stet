@@ -1,5 +1,5 @@
 // What a builder is shown while the bridge is being built. Every height here is in their own unit.
-import ./terms { Rise, Side, Spans, UnitName }
+import ./terms { Landmark, Rise, Side, Spans, UnitName, surveys_per_game }
 
 // One builder's half of the bridge, in that builder's unit.
 pub data Half { unit_name: UnitName, bank: Int, rises: List<Rise> }
@@ -17,6 +17,9 @@ pub fn Half.heights(self) -> List<Int> {
 
 pub fn Half.tip(self) -> Int { @bank + @rises.sum(rise => Int(rise)) }
 
+// What a survey told this builder.
+pub data Reading { landmark: Landmark, round: Int, height: Int }
+
 pub data Sight {
   side: Side,
   spans: Spans,
@@ -24,9 +27,28 @@ pub data Sight {
   placed: Rise?,  // This round's span, while it waits for the partner's.
   partner_unit_name: UnitName,
   has_partner_placed: Bool,
+  readings: List<Reading>,
+  own_suggestion: Landmark?,
+  partners_suggestion: Landmark?,
 }
 
 // The round that's being played, counted from 1.
 pub fn Sight.round(self) -> Int { @half.rises.size + 1 }
 
 pub fn Sight.is_finished(self) -> Bool { @half.rises.size == @spans }
+
+pub fn Sight.surveys_left(self) -> Int { surveys_per_game - @readings.size }
+
+pub type Prospect = surveyed(height: Int) | none_left | in_mist(until: Int) | next_round | open
+
+// Whether a landmark can be surveyed now. The page and the server both go by this.
+pub fn Sight.prospect(self, landmark: Landmark) -> Prospect {
+  if @readings.first_where(it => it.landmark == landmark) is some(reading) {
+    return :surveyed(reading.height)
+  }
+
+  if @surveys_left() <= 0 { return :none_left }
+  if @round() < landmark.first_round(@spans) { return :in_mist(landmark.first_round(@spans)) }
+  if @readings.all(reading => reading.round != @round()) { return :open }
+  if @round() < @spans { :next_round } else { :none_left }
+}

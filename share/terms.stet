@@ -50,3 +50,16 @@ pub table Landmark | title: Str {
   tower            | "Tower"
   crag             | "Crag"
 }
+
+// The round in which the mist lifts from a landmark. Builders can survey early and roughly, or wait
+// for a better reading and have fewer spans left to act on it.
+pub fn Landmark.first_round(self, spans: Spans) -> Int {
+  claim 1 <= result <= spans
+
+  1 + Int(self) * (spans - 1) / (Landmark.all.size - 1)
+}
+
+expect Landmark.all.map(landmark => landmark.first_round(3)) == [1, 1, 2, 3]
+expect Landmark.all.map(landmark => landmark.first_round(8)) == [1, 3, 5, 8]
+
+pub const surveys_per_game = 2

@@ -56,6 +56,8 @@ fn set_up_users(name: Str) -> Customer {
   (id, _) = (begin(leaver, user), user.send(Server.lobby.host(3)))
   user.send(Server.playing.place(id, 1, 2))
   user.send(Server.playing.take_back(id, 1))
+  user.send(Server.playing.survey(id, 1, :willow))
+  user.send(Server.playing.withdraw_suggestion(id, 1))
   Customer {
     people: [user],
     staff: [copy admin, copy clerk],  // They may see every user's data.
@@ -71,6 +73,8 @@ fn try_everything(host: TestClient, guest: TestClient) -> Text {
   guest.send(Server.lobby.cancel(guest.send(Server.lobby.host(3))))
   id = begin(host, guest)
   guest.send(Server.playing.take_back(id, 1))
+  guest.send(Server.playing.survey(id, 1, :willow))
+  guest.send(Server.playing.withdraw_suggestion(id, 1))
   play_round(host, guest, id, 1, -2)
   id
 }

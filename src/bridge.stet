@@ -1,13 +1,14 @@
 // The game itself, with no accounts or storage in it. Its fields are private, so the rest of the
 // server can only make legal moves, and see what showing.stet shows.
 part showing
+part surveying
 
 must only panic explicitly
 
 import calls
 import server/store
-import ../share/sight { Half, Sight }
-import ../share/terms { Rise, Side, steepest }
+import ../share/sight { Half, Prospect, Reading, Sight }
+import ../share/terms { Landmark, Rise, Side, steepest, surveys_per_game }
 import ./deal { Deal }
 
 // The two spans that were built in one round.
@@ -23,8 +24,18 @@ fn Round.rise(self, side: Side) -> Rise {
 // The first span to be placed in a round waits for the other, and then both are built.
 data Placed { side: Side, rise: Rise }
 
-pub type Bridge { deal: Deal, rounds: List<Round> = [], placed: Placed? = none }
-  where rounds.size <= deal.spans
+data Survey { landmark: Landmark, round: Int }
+
+// A landmark that one builder wants to survey, if the other agrees.
+data Suggestion { side: Side, landmark: Landmark }
+
+pub type Bridge {
+  deal: Deal,
+  rounds: List<Round> = [],
+  placed: Placed? = none,
+  surveys: List<Survey> = [],
+  suggestion: Suggestion? = none,
+} where rounds.size <= deal.spans and surveys.size <= surveys_per_game
 
 pub Bridge is store.Row
 
@@ -80,6 +91,7 @@ pub fn Bridge.place(edit self, side: Side, round: Int, rise: Rise) {
     return
   }
 
+  @suggestion = none
   @rounds.push(match side {
     :west => Round { west: rise, east: first.rise }
     :east => Round { west: first.rise, east: rise }
@@ -100,8 +112,11 @@ pub fn Bridge.take_back(edit self, side: Side, round: Int) {
 
 // Whether one move by `mover` may turn `earlier` into this. The store asks it of every change.
 pub fn Bridge.follows(self, earlier: Bridge, mover: Side) -> Bool {
-  if @deal != earlier.deal { return false }
+  if earlier.is_finished() { return self == earlier }
+  @deal == earlier.deal and @spans_follow(earlier, mover) and @surveys_follow(earlier, mover)
+}
 
+fn Bridge.spans_follow(self, earlier: Bridge, mover: Side) -> Bool {
   partners_span = earlier.placed_by(mover.other())
   if @rounds == earlier.rounds { return @placed_by(mover.other()) == partners_span }
 

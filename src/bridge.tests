@@ -63,4 +63,57 @@ test "a change that no move could make doesn't follow" {
   expect not redealt.follows(earlier, :west)
 }
 
+pub fn agree(edit bridge: Bridge, landmark: Landmark) {
+  for side in Side.all { bridge.survey(side, bridge.round(), landmark) }
+}
+
+test "a survey is spent only when both name the same landmark" {
+  var bridge = built([])
+  bridge.survey(:west, 1, :willow)
+  bridge.survey(:west, 1, :willow)
+  bridge.survey(:east, 1, :mill)
+  expect bridge.sight(:west).surveys_left() == 2
+  bridge.survey(:west, 1, :mill)
+  expect bridge.sight(:west).readings == [Reading { landmark: :mill, round: 1, height: 14 }]
+  expect bridge.sight(:east).readings == [Reading { landmark: :mill, round: 1, height: 10 }]
+  expect bridge.suggestion is none
+}
+
+test "a suggestion ends with its round, or when whoever made it withdraws it" {
+  var bridge = built([])
+  bridge.survey(:west, 1, :willow)
+  bridge.withdraw_suggestion(:east, 1)
+  expect bridge.suggestion is not none
+  if each(false, true) {
+    bridge.withdraw_suggestion(:west, 1)
+  } else {
+    for side in Side.all { bridge.place(side, 1, 0) }
+  }
+
+  expect bridge.suggestion is none
+}
+
+test "there are two surveys, one to a round, of landmarks that are in sight" {
+  var bridge = built([])
+  expect bridge.survey(:west, 1, :crag) fails e and e.message.contains("until round 3")
+  agree(edit bridge, :willow)
+  expect bridge.survey(:west, 1, :mill) fails e and e.message.contains("one survey in a round")
+  for side in Side.all { bridge.place(side, 1, 0) }
+  expect bridge.survey(:west, 2, :willow) fails e and e.message.contains("already surveyed")
+  expect bridge.survey(:west, 1, :tower) fails e and e.message.contains("round is over")
+  agree(edit bridge, :tower)
+  for side in Side.all { bridge.place(side, 2, 0) }
+  expect bridge.survey(:west, 3, :crag) fails e and e.message.contains("no surveys left")
+}
+
+test "nobody forges a partner's agreement, or wins back a survey" {
+  earlier = built([])
+  var suggested = copy earlier, surveyed = copy earlier
+  suggested.survey(:east, 1, :mill)
+  agree(edit surveyed, :mill)
+  expect suggested.follows(earlier, :east) and surveyed.follows(suggested, :west)
+  expect not suggested.follows(earlier, :west) and not surveyed.follows(suggested, :east)
+  expect not surveyed.follows(earlier, :west) and not earlier.follows(surveyed, :west)
+}
+
 expect can_meet_exactly(small_deal())

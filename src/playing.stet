@@ -1,7 +1,7 @@
 // One game, as one of its builders sees it.
 import server/backend { User }
 import ../share/sight { Sight }
-import ../share/terms { Rise }
+import ../share/terms { Landmark, Rise }
 import ./access
 import ./account
 import ./state { State }
@@ -25,4 +25,15 @@ export mutation place(user: User, edit db: State, id: Text, round: Int, rise: Ri
 
 export mutation take_back(user: User, edit db: State, id: Text, round: Int) {
   access.seat(db, user, id).move(edit db, (edit bridge, side) => bridge.take_back(side, round))
+}
+
+// Suggests a survey, or takes it if the partner has suggested the same one.
+export mutation survey(user: User, edit db: State, id: Text, round: Int, landmark: Landmark) {
+  seat = access.seat(db, user, id)
+  seat.move(edit db, (edit bridge, side) => bridge.survey(side, round, landmark))
+}
+
+export mutation withdraw_suggestion(user: User, edit db: State, id: Text, round: Int) {
+  seat = access.seat(db, user, id)
+  seat.move(edit db, (edit bridge, side) => bridge.withdraw_suggestion(side, round))
 }

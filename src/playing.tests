@@ -170,3 +170,39 @@ test "a span that arrives after its round isn't used in the next" with test_tabs
     expect sight_of(ann, id).half.rises == [-1] and sight_of(ann, id).placed is none
   })
 }
+
+test "one builder suggests a survey, the other agrees, and each gets their own reading"
+    with test_tabs {
+  play(() => {
+    (ann, bo) = (joined("ann"), joined("bo"))
+    id = begin(ann, bo)
+    (host, guest) = (ann.open_tab("/games/{id}"), bo.open_tab("/games/{id}"))
+    expect host.has_text(css("li[aria-label=Crag]"), "In the mist until round 3")
+    host.click("Suggest: survey the willow")
+    host.click("Never mind")
+    host.click("Suggest: survey the mill")
+    expect host.is_visible("Waiting for bo") and host.is_visible("2 of 2 left")
+    expect becomes_true(5s, () => guest.has_text(css("li[aria-label=Mill]"), "ann suggests this"))
+    guest.click("Agree: survey the mill")
+
+    expect becomes_true(5s, () => host.is_visible("1 of 2 left"))
+    for (tab, sight) in [(copy host, sight_of(ann, id)), (copy guest, sight_of(bo, id))] {
+      reading = "{sight.readings[0].height} {sight.half.unit_name.many}"
+      expect tab.texts(css(".surveys b")) == [reading]
+      expect tab.has_text(css("li[aria-label=Willow]"), "Wait for the next round")
+    }
+  })
+}
+
+test "two builders who ask for the same survey at once spend only one" {
+  play(() => {
+    simulate(only: [], () => {
+      builders = [joined("ann"), joined("bo")]
+      id = begin(builders[0], builders[1])
+      _ = tasks.map_index(4, i => builders[i % 2].post_call(Server.playing.survey(id, 1, :mill)))
+      sight = sight_of(builders[0], id)
+      expect sight.surveys_left() == 1 and sight.own_suggestion is none
+      expect sight.partners_suggestion is none
+    })
+  })
+}

@@ -2,6 +2,14 @@
 part of bridge
 
 pub fn Bridge.sight(self, side: Side) -> Sight {
+  // Each survey gives this builder a reading of its landmark in their own unit, rounded down.
+  spec unit = @deal.bank(side).unit
+  claim result.readings.size == @surveys.size
+  claim every i, reading in result.readings {
+    reading.landmark == @surveys[i].landmark
+      and reading.height * unit <= @deal.true_height(reading.landmark) < (reading.height + 1) * unit
+  }
+
   Sight {
     side,
     spans: @deal.spans,
@@ -9,6 +17,13 @@ pub fn Bridge.sight(self, side: Side) -> Sight {
     placed: @placed_by(side),
     partner_unit_name: @deal.bank(side.other()).unit_name,
     has_partner_placed: @has_placed(side.other()),
+    readings: @surveys.map(survey => Reading {
+      landmark: survey.landmark,
+      round: survey.round,
+      height: @deal.reading(side, survey.landmark),
+    }),
+    own_suggestion: @suggested_by(side),
+    partners_suggestion: @suggested_by(side.other()),
   }
 }
 

@@ -6,6 +6,7 @@ import ./invite_panel { InvitePanel }
 import ./layout { Shell }
 import ./own_half { OwnHalf }
 import ./span_panel { SpanPanel }
+import ./survey_panel { SurveyPanel }
 
 view GameScreen(id: Text) at "/games/{id}" in Shell {
   live board = await Server.playing.board(id)
@@ -55,6 +56,7 @@ view Building(board: Board, partner: Str) {
   <div class="table">
     if not @sight.is_finished() {
       <SpanPanel key={@sight.round()} id={board.id} sight={@sight} partner={partner}/>
+      <SurveyPanel id={board.id} sight={@sight} partner={partner}/>
     }
   </div>
 }

@@ -1,0 +1,51 @@
+// The two surveys. They belong to both builders, so one is spent only when both ask for it.
+part of bridge
+
+// Suggests a landmark, or surveys it if that's what the partner has suggested.
+pub fn Bridge.survey(edit self, side: Side, round: Int, landmark: Landmark) {
+  spec is_agreed = old @suggestion == Suggestion { side: side.other(), landmark }
+  claim @follows(old self, side)
+  claim if succeeds {
+    @surveys.size == old @surveys.size + if is_agreed { 1 } else { 0 }
+  }
+
+  @check_round(round)
+  check_open(@sight(side).prospect(landmark))
+  if @suggestion == Suggestion { side: side.other(), landmark } {
+    @surveys.push(Survey { landmark, round })
+    @suggestion = none
+  } else {
+    @suggestion = Suggestion { side, landmark }
+  }
+}
+
+fn check_open(prospect: Prospect) {
+  match prospect {
+    :open => {}
+    :surveyed(_) => fail calls.invalid("You've already surveyed that.")
+    :none_left => fail calls.invalid("You have no surveys left.")
+    :in_mist(until) => fail calls.invalid("That's hidden in the mist until round {until}.")
+    :next_round => fail calls.invalid("You can take only one survey in a round.")
+  }
+}
+
+pub fn Bridge.withdraw_suggestion(edit self, side: Side, round: Int) {
+  claim @follows(old self, side)
+
+  @check_round(round)
+  if @suggestion?.side == side { @suggestion = none }
+}
+
+fn Bridge.suggested_by(self, side: Side) -> Landmark? {
+  if @suggestion is some(made) and made.side == side { made.landmark } else { none }
+}
+
+fn Bridge.surveys_follow(self, earlier: Bridge, mover: Side) -> Bool {
+  if @suggestion != earlier.suggestion and @suggestion?.side == mover.other() { return false }
+  if @surveys == earlier.surveys { return true }
+
+  // Otherwise one survey has been added, and it's the one that the partner asked for.
+  newest = @surveys.last() else return false
+  @surveys[..@surveys.size - 1] == earlier.surveys
+    and earlier.suggestion == Suggestion { side: mover.other(), landmark: newest.landmark }
+}
