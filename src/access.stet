@@ -5,6 +5,7 @@ import server/backend { User }
 import server/private_rows
 import server/private_rows { Private }
 import ../share/invitation_code
+import ../share/reveal { Reveal }
 import ../share/sight { Sight }
 import ../share/terms { Side }
 import ./bridge { Bridge }
@@ -63,6 +64,8 @@ fn Seat.bridge(self, db: State) -> Bridge {
 }
 
 pub fn Seat.sight(self, db: State) -> Sight { @bridge(db).sight(@side) }
+
+pub fn Seat.reveal(self, db: State) -> Reveal? { @bridge(db).reveal() }
 
 pub fn Seat.check_in_play(self) {
   if @game.guest_id is none { fail calls.invalid("Wait for a partner to join first.") }

@@ -7,6 +7,7 @@ must only panic explicitly
 
 import calls
 import server/store
+import ../share/reveal { Measure, Reveal, TrueHalf, TrueSurvey }
 import ../share/sight { Half, Prospect, Reading, Sight }
 import ../share/terms { Landmark, Rise, Side, steepest, surveys_per_game }
 import ./deal { Deal }

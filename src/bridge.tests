@@ -116,4 +116,19 @@ test "nobody forges a partner's agreement, or wins back a survey" {
   expect not surveyed.follows(earlier, :west) and not earlier.follows(surveyed, :west)
 }
 
+test "the truth is shown only after the last span" {
+  var bridge = built([(3, 0)])
+  agree(edit bridge, :tower)
+  for side in Side.all { bridge.place(side, 2, 3) }
+  bridge.place(:west, 3, 1)
+  expect bridge.reveal() is none
+  bridge.place(:east, 3, -1)
+
+  shown = bridge.reveal() else panic("it's finished")
+  expect shown.west.heights() == [60, 75, 90, 95] and shown.east.heights() == [77, 77, 98, 91]
+  expect shown.miss == 4
+  expect shown.surveys.map(it => it.measure) == [Measure { pebbles: 139, west: 27, east: 19 }]
+  expect shown.nearest_meeting == Measure { pebbles: 105, west: 21, east: 15 }
+}
+
 expect can_meet_exactly(small_deal())

@@ -56,6 +56,20 @@ pub fn Deal.reading(self, side: Side, landmark: Landmark) -> Int {
   @true_height(landmark) / @bank(side).unit
 }
 
+// The true height of every exact meeting that both builders can reach, lowest first.
+pub fn Deal.meetings(self) -> List<u32> {
+  reach = @spans * steepest
+  var found = List<u32>()
+  for west_tip in @west.height - reach..=@west.height + reach {
+    pebbles = west_tip * @west.unit
+    if pebbles % @east.unit == 0 and (pebbles / @east.unit - @east.height).abs() <= reach {
+      found.push(u32(pebbles))
+    }
+  }
+
+  found
+}
+
 // Deals backward from an exact meeting, with one bank above it and the other below.
 pub fn draw(spans: Spans) -> Deal {
   claim result.spans == spans

@@ -17,11 +17,15 @@ test "a survey rounds down, even when the next unit is nearer" {
   expect Landmark.all.map(landmark => dealt.reading(:east, landmark)) == [4, 10, 19, 57]
 }
 
+// West reaches from 15 to 105 pebbles, and east from 14 to 140.
+expect small_deal().meetings() == [35, 70, 105]
+
 // This ignores the deal's own `meeting`, and searches as a builder who knew everything would.
 test "a search finds an exact meeting in every deal" {
   spans = each(fewest_spans..=most_spans)
   for _ in 0..300 {
-    Deal { west, east, .. } = draw(spans)
+    dealt = draw(spans)
+    Deal { west, east, .. } = dealt
     var meetings = 0
     for west_tip in west.height - 3 * spans..=west.height + 3 * spans {
       for east_tip in east.height - 3 * spans..=east.height + 3 * spans {
@@ -29,7 +33,7 @@ test "a search finds an exact meeting in every deal" {
       }
     }
 
-    expect meetings >= 1
+    expect meetings >= 1 and dealt.meetings().size == meetings
   }
 }
 

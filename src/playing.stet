@@ -1,21 +1,30 @@
 // One game, as one of its builders sees it.
 import server/backend { User }
+import ../share/reveal { Reveal }
 import ../share/sight { Sight }
 import ../share/terms { Landmark, Rise }
 import ./access
 import ./account
 import ./state { State }
 
-// `partner` is none until someone has joined.
-pub data Board { id: Text, partner: Text?, invitation_code: Text, sight: Sight }
+pub data Board {
+  id: Text,
+  name: Text,
+  partner: Text?,  // This is none until someone has joined.
+  invitation_code: Text,
+  sight: Sight,
+  reveal: Reveal?,  // This is none until the bridge is finished.
+}
 
 export query board(user: User, db: State, id: Text) -> Board {
   seat = access.seat(db, user, id)
   Board {
     id,
+    name: account.name_of(db, user.id),
     partner: seat.partner_id().map(partner_id => account.name_of(db, partner_id)),
     invitation_code: seat.game.invitation_code,
     sight: seat.sight(db),
+    reveal: seat.reveal(db),
   }
 }
 

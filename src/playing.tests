@@ -99,6 +99,21 @@ test "a span that's taken back as the partner places is either built or gone" {
   })
 }
 
+test "both builders get the same truth, after the last span and not before" {
+  play(() => {
+    (ann, bo) = (joined("ann"), joined("bo"))
+    id = begin(ann, bo)
+    for _ in 0..2 { play_round(ann, bo, id, 1, -1) }
+    ann.send(Server.playing.place(id, 3, 0))
+    board = Server.playing.board(id)
+    expect ann.send(board).reveal is none and bo.send(board).reveal is none
+    bo.send(Server.playing.place(id, 3, 2))
+    expect ann.send(board).reveal == bo.send(board).reveal
+    expect ann.send(board).reveal?.east.half.rises == [-1, -1, 2]
+    expect ann.send(Server.playing.place(id, 4, 0)) fails e and e.message.contains("finished")
+  })
+}
+
 // ## Through the page
 
 test "two builders play a round, and each sees only their own half" with test_tabs {

@@ -31,3 +31,36 @@ fn Bridge.half(self, side: Side) -> Half {
   bank = @deal.bank(side)
   Half { unit_name: bank.unit_name, bank: bank.height, rises: @rounds.map(it => it.rise(side)) }
 }
+
+pub fn Bridge.reveal(self) -> Reveal? {
+  claim (result is not none) == (@rounds.size == @deal.spans)
+
+  // The miss is the distance between the tips of the very halves that are shown.
+  claim if result is some(shown) {
+    shown.miss == (shown.west.tip() - shown.east.tip()).abs()
+      and shown.west == TrueHalf { half: @sight(:west).half, unit: @deal.west.unit }
+      and shown.east == TrueHalf { half: @sight(:east).half, unit: @deal.east.unit }
+  }
+
+  if not @is_finished() { return none }
+  Reveal {
+    west: TrueHalf { half: @half(:west), unit: @deal.west.unit },
+    east: TrueHalf { half: @half(:east), unit: @deal.east.unit },
+    miss: @gap().abs(),
+    surveys: @surveys.map(survey => TrueSurvey {
+      landmark: survey.landmark,
+      measure: @measure(@deal.true_height(survey.landmark)),
+    }),
+    nearest_meeting: @measure(@nearest_meeting()),
+  }
+}
+
+fn Bridge.measure(self, pebbles: Int) -> Measure {
+  Measure { pebbles, west: pebbles / @deal.west.unit, east: pebbles / @deal.east.unit }
+}
+
+fn Bridge.nearest_meeting(self) -> Int {
+  both_tips = @tip(:west) * @deal.west.unit + @tip(:east) * @deal.east.unit
+  @deal.meetings().min_by(height => (2 * Int(height) - both_tips).abs())
+    else panic("every deal has a meeting")
+}
