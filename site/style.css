@@ -21,7 +21,8 @@ h1, h2 { overflow-wrap: anywhere }
 .account { display: flex; align-items: center; gap: .5rem; color: inherit; text-decoration: none }
 
 /* A card whose picture goes right up to its edges. */
-.card.scene { padding: 0; overflow: hidden }
+.card.scene { display: block; padding: 0; overflow: hidden }
+.card.scene > * { margin: 0 }
 
 /* A row of buttons, of which one is chosen. */
 .choices { display: grid; grid-auto-flow: column; grid-auto-columns: 1fr; gap: .375rem }

@@ -1,21 +1,24 @@
 // One game, from the invitation to the finish.
+import ../../share/reveal { Reveal }
 import ../../share/sight { Sight }
 import ../../src/playing
 import ../../src/playing { Board }
 import ./invite_panel { InvitePanel }
 import ./layout { Shell }
 import ./own_half { OwnHalf }
+import ./result_panel { Findings, ResultPanel }
 import ./span_panel { SpanPanel }
 import ./survey_panel { SurveyPanel }
+import ./verdict { pebbles, verdict }
 
 view GameScreen(id: Text) at "/games/{id}" in Shell {
   live board = await Server.playing.board(id)
 
   <main class="flow game {@board.sight.side.name}">
-    if @board.partner is some(partner) {
-      <Building board={@board} partner={partner}/>
-    } else {
-      <Waiting board={@board}/>
+    match (@board.partner, @board.reveal) {
+      (none, _) => <Waiting board={@board}/>
+      (some(partner), none) => <Building board={@board} partner={partner}/>
+      (some(partner), some(shown)) => <Finished board={@board} partner={partner} shown={shown}/>
     }
   </main>
 }
@@ -54,10 +57,38 @@ view Building(board: Board, partner: Str) {
     <Rounds sight={@sight}/>
   </header>
   <div class="table">
-    if not @sight.is_finished() {
-      <SpanPanel key={@sight.round()} id={board.id} sight={@sight} partner={partner}/>
-      <SurveyPanel id={board.id} sight={@sight} partner={partner}/>
-    }
+    <SpanPanel key={@sight.round()} id={board.id} sight={@sight} partner={partner}/>
+    <SurveyPanel id={board.id} sight={@sight} partner={partner}/>
+  </div>
+}
+
+view Finished(board: Board, partner: Text, shown: Reveal) {
+  live names: List<Text> = match board.sight.side {
+    :west => [board.name, partner]
+    :east => [partner, board.name]
+  }
+
+  <title>"{verdict(shown.miss)} · Built with {partner}"</title>
+  <header>
+    <hgroup>
+      <h1>{verdict(shown.miss)}</h1>
+      <p class="outcome" role="status">
+        if shown.miss == 0 {
+          "You and {partner} met exactly, {pebbles(shown.west.tip())} above the river."
+        } else {
+          whose = if shown.of(board.sight.side).tip() > shown.of(board.sight.side.other()).tip() {
+            "Your"
+          } else {
+            "{partner}'s"
+          }
+          "You missed by {pebbles(shown.miss)}. {whose} half ended higher."
+        }
+      </p>
+    </hgroup>
+  </header>
+  <div class="table">
+    <ResultPanel shown={shown} names={@names}/>
+    <Findings shown={shown}/>
   </div>
 }
 

@@ -21,16 +21,17 @@
 .joint { fill: var(--card); stroke: var(--side); stroke-width: 2.5 }
 
 .level { stroke: var(--foreground); opacity: .09 }
-text { text-anchor: middle; font-variant-numeric: tabular-nums }
-.level-label { fill: var(--foreground); opacity: .65; font-size: .85em }
-.figure {
+text {
   fill: var(--foreground);
   stroke: light-dark(#f4f1e8, #1d2236);
   stroke-width: 4;
   stroke-linejoin: round;
   paint-order: stroke;
-  font-weight: 600;
+  text-anchor: middle;
+  font-variant-numeric: tabular-nums;
 }
+.level-label { fill: var(--muted-foreground); font-size: .85em }
+.figure { font-weight: 600 }
 .figure.main { fill: var(--side); font-size: 1.35em; font-weight: 700 }
 
 /* The picture shrinks on a phone, so its text has to grow to stay readable. */

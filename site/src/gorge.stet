@@ -77,7 +77,7 @@ pub view Span(arm: Arm, span: Int, from_y: F64, to_y: F64, is_planned: Bool = fa
 pub view Levels(scale: Scale, x: F64) {
   for level in scale.marks() {
     <line class="level" x1="0" x2="800" y1={scale.y(level)} y2={scale.y(level)}/>
-    <text class="level-label" x={x} y={scale.y(level) - 4.0}>"{level}"</text>
+    <text class="level-label" x={x} y={scale.y(level) + 4.0}>"{level}"</text>
   }
 }
 

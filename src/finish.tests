@@ -1,0 +1,120 @@
+// The screen at the finish. These scenes read the deal from the server's disk, as no builder can,
+// and work out from it what each figure should be.
+import json
+import json { Json }
+import test_tabs { BrowserTab, css }
+import server/scenarios { TestClient, becomes_true, stored_rows }
+import ./account { joined }
+import ./lobby { begin }
+import ./main { play }
+import ./playing
+import ./playing { play_round, sight_of }
+
+with scenarios, test_tabs
+
+pub data SavedBank is Json { unit_name: Text, unit: Int, height: Int, meeting: Int }
+pub data SavedDeal is Json { west: SavedBank, east: SavedBank, skyline: Map<Text, Int> }
+data SavedBridge is Json { deal: SavedDeal }
+data SavedRow is Json { owner: Text, row: SavedBridge }
+
+pub fn saved_deal(id: Str) -> SavedDeal {
+  rows = stored_rows("bridges").map(stored => json.decode<SavedRow>(stored.value))
+  copy (rows.first_where(it => it.owner == id) else panic("no such game")).row.deal
+}
+
+// Plays a game of three spans to its end, with each tip `above` units over the dealt meeting.
+pub fn finish(host: TestClient, guest: TestClient, id: Str, above: Int) {
+  SavedDeal { west, east, .. } = saved_deal(id)
+  while not sight_of(host, id).is_finished() {
+    west_rise = (west.meeting + above - sight_of(host, id).half.tip()).clamp(-3, 3)
+    east_rise = (east.meeting + above - sight_of(guest, id).half.tip()).clamp(-3, 3)
+    play_round(host, guest, id, west_rise, east_rise)
+  }
+}
+
+// The y at which each joint of one half is drawn.
+fn joints(tab: BrowserTab, side: Str) -> List<F64> {
+  List.filled_by(tab.count(css(".half.{side} circle")), index => {
+    y = tab.attribute(css(".half.{side} circle:nth-of-type({index + 1})"), "cy")?.to_float()
+    y else panic("a joint has a y")
+  })
+}
+
+test "both builders are shown the miss, and what had been secret" {
+  play(() => {
+    (ann, bo) = (joined("ann"), joined("bo"))
+    id = begin(ann, bo)
+    SavedDeal { west, east, skyline } = saved_deal(id)
+    mill = skyline.get("mill") else panic("there's a mill")
+    readings = ["{mill / west.unit} {west.unit_name}s", "{mill / east.unit} {east.unit_name}s"]
+    for builder in [copy ann, copy bo] { builder.send(Server.playing.survey(id, 1, :mill)) }
+    tabs = [ann.open_tab("/games/{id}"), bo.open_tab("/games/{id}")]
+    for index, tab in tabs {
+      expect tab.texts(css(".surveys b")) == [readings[index]]
+      expect not tab.has_text(css("main"), "pebble")
+    }
+
+    // Each ends one of their own units too high, so they miss by the difference between the units.
+    finish(ann, bo, id, 1)
+    (meeting, miss) = (west.meeting * west.unit, (west.unit - east.unit).abs())
+    (higher, higher_name) = if west.unit > east.unit { (0, "ann") } else { (1, "bo") }
+    for index, tab in tabs {
+      expect becomes_true(5s, () => tab.count(css(".pebble")) == miss)
+      whose: Text = if index == higher { "Your" } else { "{higher_name}'s" }
+      expect tab.is_visible(
+        "You missed by {miss.with_noun("pebble", "pebbles")}. {whose} half ended higher."
+      )
+      expect tab.texts(css(".legend b")) == ["ann", "bo"]
+      expect tab.has_text(css(".legend .west"), "1 {west.unit_name} was {west.unit} pebbles")
+      expect tab.has_text(css(".legend .east"), "1 {east.unit_name} was {east.unit} pebbles")
+      expect tab.texts(css(".close-up text")) == [
+        "{west.meeting + 1} {west.unit_name}s",
+        "{meeting + west.unit} pebbles",
+        "{east.meeting + 1} {east.unit_name}s",
+        "{meeting + east.unit} pebbles",
+      ]
+      expect tab.texts(css("dd")) == [
+        "{east.unit} {west.unit_name}s = {west.unit} {east.unit_name}s",
+        "{meeting} pebbles: {west.meeting} {west.unit_name}s, {east.meeting} {east.unit_name}s",
+        "{mill} pebbles: {readings[0]}, {readings[1]}",
+      ]
+    }
+  })
+}
+
+test "both halves are drawn at one true scale" {
+  play(() => {
+    (ann, bo) = (joined("ann"), joined("bo"))
+    id = begin(ann, bo)
+    SavedDeal { west, east, .. } = saved_deal(id)
+    play_round(ann, bo, id, 3, -1)
+    play_round(ann, bo, id, -1, 0)
+    play_round(ann, bo, id, 2, -2)
+    true_heights = [0, 3, 2, 4].map(rise => (west.height + rise) * west.unit)
+      + [0, -1, -1, -3].map(rise => (east.height + rise) * east.unit)
+
+    tab = bo.open_tab("/games/{id}")
+    drawn = joints(tab, "west") + joints(tab, "east")
+    per_pebble = (drawn[0] - drawn[1]) / F64(3 * west.unit)
+    expect per_pebble > 0.5 and drawn.size == 8
+    for index, y in drawn {
+      expect ((drawn[0] - y) / per_pebble - F64(true_heights[index] - true_heights[0])).abs() < 0.01
+    }
+  })
+}
+
+test "an exact meeting is celebrated" {
+  play(() => {
+    (ann, bo) = (joined("ann"), joined("bo"))
+    id = begin(ann, bo)
+    finish(ann, bo, id, 0)
+    (tab, west) = (bo.open_tab("/games/{id}"), saved_deal(id).west)
+    expect tab.is_visible("A perfect meeting")
+    expect tab.is_visible(
+      "You and ann met exactly, {west.meeting * west.unit} pebbles above the river."
+    )
+    expect joints(tab, "west")[3] == joints(tab, "east")[3]
+    expect tab.count(css(".pebble")) == 0 and tab.count(css(".flag")) == 1
+    expect tab.is_visible("You built it without a single survey.")
+  })
+}
