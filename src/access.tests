@@ -6,6 +6,7 @@ import ./main { play }
 import ./people { invited }
 import ./playing
 import ./playing { play_round }
+import ./chat
 import ./lobby
 import ./lobby { begin }
 
@@ -55,6 +56,7 @@ fn set_up_users(name: Str) -> Customer {
     (invited("clerk-{name}", :staff), invited("left-{name}", :staff))
   (id, _) = (begin(leaver, user), user.send(Server.lobby.host(3)))
   user.send(Server.playing.place(id, 1, 2))
+  user.send(Server.chat.send(id, "Hello from {name}"))
   user.send(Server.playing.take_back(id, 1))
   user.send(Server.playing.survey(id, 1, :willow))
   user.send(Server.playing.withdraw_suggestion(id, 1))

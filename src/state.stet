@@ -14,6 +14,11 @@ import ./roles { Role }
 pub type UserName = Text
   where not it.is_blank() and it.char_count() <= 100, "Enter a name of up to 100 characters."
 
+pub type MessageText = Text
+  where not it.is_blank() and it.char_count() <= 500, "Write a message of up to 500 characters."
+
+pub data Message { side: Side, round: Int, text: MessageText }
+
 // Who is playing. `guest_id` is none until someone takes the second seat.
 pub data Game {
   host_id: Text,
@@ -49,6 +54,7 @@ pub type State {
 
   // By game id. The game is each row's owner too, so it takes a seat in that game to read one.
   pub bridges: store.Table<Text, Private<Bridge>> = store.Table(),
+  pub messages: store.Table<(Text, Int), Private<Message>> = store.Table(),  // and then by number
 }
 
 pub State is store.Tables
@@ -74,7 +80,7 @@ pub State is saved_state.Stored {
   // This runs after every change, whichever mutation, job or sign-up made it. If a rule is broken,
   // nothing is saved. state.tests breaks each one on purpose.
   fn rules(before: State, after: State, edit tx: saved_state.Tx) {
-    State { names, games, bridges } = after
+    State { names, games, bridges, messages } = after
 
     only_own_name = names.all_changes(before.names, (member_id, _, _) => member_id == tx.user_id)
     tx.guard_rule(
@@ -95,6 +101,16 @@ pub State is saved_state.Stored {
 
     kept_bridges = tx.keeps_rule("a bridge changes only by one builder's legal move", is_fair_move)
     proved require kept_bridges
+
+    is_own_message = messages.all_changes(before.messages, ((id, _), old_row, new_row) => {
+      old_row is none
+        and opened(new_row, id) is some(message)
+        and games.get(id) is some(game)
+        and game.side_of(tx.user_id) == message.side
+    })
+
+    kept_messages = tx.keeps_rule("a message is its writer's own, and stays", is_own_message)
+    proved require kept_messages
   }
 }
 

@@ -7,6 +7,10 @@ fn anns_game(guest_id: Text? = none, code: Str = "A") -> Game {
   Game { host_id: "ann", guest_id, spans: 3, invitation_code: code, hosted_at: Moment.epoch() }
 }
 
+fn message_from(side: Side) -> Private<Message> {
+  Private("full", Message { side, round: 1, text: "Hi" })
+}
+
 // Returns whether the rules let `user_id` make this edit, starting from a State in which Ann has
 // hosted the game "open", which has a free seat, and "full", which she plays with Bo.
 fn is_allowed(user_id: Str, role: Int = 0, make_edit: fn(edit State)) -> Bool {
@@ -14,6 +18,7 @@ fn is_allowed(user_id: Str, role: Int = 0, make_edit: fn(edit State)) -> Bool {
   before.games.insert("open", anns_game(none, "A"))
   before.games.insert("full", anns_game("bo", "B"))
   for id in ["open", "full"] { before.bridges.insert(id, Private(id, built([]))) }
+  before.messages.insert(("full", 0), message_from(:west))
   var after = copy before, tx = saved_state.fake_tx(user_id, Moment.epoch(), role)
   make_edit(edit after)
   saved_state.run_rules(before, after, edit tx)
@@ -68,4 +73,14 @@ test "a new game's bridge has no moves in it" {
   })
 
   expect is_saved == not is_started
+}
+
+test "a message is its writer's own, and stays" {
+  expect is_allowed("bo", current => current.messages.put(("full", 1), message_from(:east)))
+  expect not is_allowed(
+    each("ann", "cy"),
+    current => current.messages.put(("full", 1), message_from(:east)),
+  )
+  expect not is_allowed("bo", current => current.messages.put(("full", 0), message_from(:east)))
+  expect not is_allowed("ann", current => current.messages.remove(("full", 0)))
 }

@@ -1,0 +1,77 @@
+// The builders' conversation.
+import icons { Icon }
+import ../../share/sight { Sight }
+import ../../src/chat
+import ../../src/chat { Message, MessageText }
+
+pub view ChatPanel(id: Text, sight: Sight, partner: Str, messages: [Message]) {
+  // This goes up with each message that's sent from here, to scroll the log to its end.
+  var sent = 0
+
+  fn send(text: MessageText) {
+    await Server.chat.send(id, text)
+    @sent += 1
+  }
+
+  <section class="card chat">
+    <h2>"Across the gorge"</h2>
+    <div class="log" role="log" aria-label="Messages" tabindex="0" follow={@sent}>
+      if messages.is_empty() {
+        <p class="hint">
+          "{partner} can't see your half or your numbers, but you can say whatever you like."
+        </p>
+      }
+      for index, message in messages key message.number {
+        if index == 0 or messages[index - 1].round != message.round {
+          <h3>
+            if message.round > sight.spans { "After the finish" } else { "Round {message.round}" }
+          </h3>
+        }
+        is_own = message.side == sight.side
+        <p class="message {message.side.name}" class.own={is_own}>
+          <span class="sr-only">
+            if is_own { "You: " } else { "{partner}: " }
+          </span>
+          {message.text}
+        </p>
+      }
+    </div>
+    if not sight.is_finished() {
+      <div class="phrases">
+        for (label, text) in phrases(sight) key label {
+          <button class="small" on.click={await send(text)}>{label}</button>
+        }
+      </div>
+    }
+    <form
+      on.submit={
+        await send(form)
+        form.reset()
+      }
+    >
+      <div>
+        <input
+          name="text"
+          aria-label="Message"
+          placeholder="Message {partner}"
+          autocomplete="off"
+          required
+        />
+      </div>
+      <button class="icon" aria-label="Send"><Icon name={icons.send_horizontal}/></button>
+    </form>
+  </section>
+}
+
+// The things that builders say most, each with the label of its button.
+fn phrases(sight: Sight) -> List<(Text, MessageText)> {
+  unit_name = sight.half.unit_name
+  var found = List<(Text, MessageText)>()
+  found.push(("Send my height", "My tip is at {unit_name.amount(sight.half.tip())}."))
+  for reading in sight.readings {
+    name = reading.landmark.name
+    found.push(("Send {name} reading", "I make the {name} {unit_name.amount(reading.height)}."))
+  }
+
+  found
+}

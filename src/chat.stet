@@ -1,0 +1,36 @@
+// What two builders say to each other. It's the only way that a measurement crosses the gorge.
+import calls
+import server/backend { User }
+import server/private_rows { Private }
+import ../share/terms { Side }
+import ./access
+import ./state { State }
+
+pub type MessageText = state.MessageText
+
+// After the finish, `round` is one more than the number of spans.
+pub data Message { key number: Int, side: Side, round: Int, text: Text }
+
+// A game's messages are sent to the page all together, so there can't be too many.
+const most_messages = 1_000
+
+// Gives the oldest first.
+export query messages(user: User, db: State, id: Text) -> List<Message> {
+  seat = access.seat(db, user, id)
+  db.messages.all().under(id).map(row => {
+    saved = seat.open(row.value())
+    Message { number: row.key().1, side: saved.side, round: saved.round, text: saved.text }
+  })
+}
+
+export mutation send(user: User, edit db: State, id: Text, text: MessageText) {
+  seat = access.seat(db, user, id)
+  seat.check_in_play()
+  number = db.messages.count_under(id)
+  if number >= most_messages {
+    fail calls.invalid("This game has reached its limit of 1,000 messages.")
+  }
+
+  message = state.Message { side: seat.side, round: seat.sight(db).round(), text }
+  db.messages.insert((id, number), Private(id, message))
+}
