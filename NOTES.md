@@ -38,4 +38,7 @@ Playing:
 - I can take my span back until my partner has placed theirs. They can see that I've placed it.
 - A survey is spent only when one builder suggests a landmark and the other agrees. A suggestion lapses when the round is built. There's at most one survey in a round, and a landmark is surveyed only once.
 - Taller landmarks come out of the mist in later rounds, and the tallest only in the last.
+- The notebook works only from what I type into it. It never says whether my partner really read that.
+- A message has up to 500 characters, and a game up to 1,000 messages. Builders can go on talking after the finish.
+- A host can have ten games waiting for a partner, and can cancel one until someone joins. An invitation doesn't expire.
 - A move that was made on an out-of-date screen, for a round that's already built, is refused.

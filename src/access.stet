@@ -50,6 +50,13 @@ pub fn invitation(db: State, user: User, code: Str) -> (Text, Game) {
   (id, game)
 }
 
+// Looks inside one of the user's own rows. It returns none for anyone else's.
+pub fn own<T: Copy + Owned>(user: User, row: Private<T>) -> T? {
+  claim if result is not none { row.owner == user.id }
+
+  copy try row.read(private_rows.read_as(user.id))
+}
+
 // ## The bridge
 
 // Looks inside a row that belongs to this seat's game. It panics for any other.

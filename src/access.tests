@@ -3,6 +3,7 @@ import server/scenarios { TestClient, anonymous }
 import server/two_worlds
 import ./account { joined, signed_in }
 import ./main { play }
+import ./notebook
 import ./people { invited }
 import ./playing
 import ./playing { play_round }
@@ -57,6 +58,7 @@ fn set_up_users(name: Str) -> Customer {
   (id, _) = (begin(leaver, user), user.send(Server.lobby.host(3)))
   user.send(Server.playing.place(id, 1, 2))
   user.send(Server.chat.send(id, "Hello from {name}"))
+  user.send(Server.notebook.write(:mill, id, 12))
   user.send(Server.playing.take_back(id, 1))
   user.send(Server.playing.survey(id, 1, :willow))
   user.send(Server.playing.withdraw_suggestion(id, 1))

@@ -17,8 +17,8 @@ import ./people
 import ./routes
 import ./state { database }
 
-// Only the store's rules, or someone with a seat in a game, can look inside its private rows.
-claim never uses private_rows.read_as except [access.Seat.open, state.State.rules]
+// A private row is opened only for its owner, for a builder in its game, or by the store's rules.
+claim never uses private_rows.read_as except [access.own, access.Seat.open, state.State.rules]
 
 fn main() {
   system.private_file_modes()  // so that this machine's other users can't read what it saves

@@ -5,6 +5,7 @@ import ./account
 import ./account_mail
 import ./chat
 import ./lobby
+import ./notebook
 import ./people
 import ./playing
 import ./reset
@@ -22,6 +23,7 @@ pub fn add(edit router: backend.Router) {
   account.add_routes(edit router)
   chat.add_routes(edit router)
   lobby.add_routes(edit router)
+  notebook.add_routes(edit router)
   playing.add_routes(edit router)
   people.add_routes(edit router)
   reset.add_routes(edit router)

@@ -5,6 +5,7 @@ import server/private_rows
 import server/private_rows { Private }
 import server/saved_state
 import server/store
+import ../share/conversion { Noted }
 import ../share/invitation_code
 import ../share/terms { Side, Spans }
 import ./bridge { Bridge }
@@ -55,6 +56,10 @@ pub type State {
   // By game id. The game is each row's owner too, so it takes a seat in that game to read one.
   pub bridges: store.Table<Text, Private<Bridge>> = store.Table(),
   pub messages: store.Table<(Text, Int), Private<Message>> = store.Table(),  // and then by number
+
+  // What a builder says that their partner read, by user id, game id and landmark. The user owns
+  // it.
+  pub notes: store.Table<(Text, Text, Text), Private<Noted>> = store.Table(),
 }
 
 pub State is store.Tables
@@ -80,7 +85,7 @@ pub State is saved_state.Stored {
   // This runs after every change, whichever mutation, job or sign-up made it. If a rule is broken,
   // nothing is saved. state.tests breaks each one on purpose.
   fn rules(before: State, after: State, edit tx: saved_state.Tx) {
-    State { names, games, bridges, messages } = after
+    State { names, games, bridges, messages, notes } = after
 
     only_own_name = names.all_changes(before.names, (member_id, _, _) => member_id == tx.user_id)
     tx.guard_rule(
@@ -111,6 +116,13 @@ pub State is saved_state.Stored {
 
     kept_messages = tx.keeps_rule("a message is its writer's own, and stays", is_own_message)
     proved require kept_messages
+
+    is_own_note = notes.all_changes(before.notes, ((user_id, _, _), _, new_row) => {
+      user_id == tx.user_id and (new_row is none or new_row?.owner == user_id)
+    })
+
+    kept_notes = tx.keeps_rule("only its owner writes in a notebook", is_own_note)
+    proved require kept_notes
   }
 }
 

@@ -84,3 +84,10 @@ test "a message is its writer's own, and stays" {
   expect not is_allowed("bo", current => current.messages.put(("full", 0), message_from(:east)))
   expect not is_allowed("ann", current => current.messages.remove(("full", 0)))
 }
+
+test "only its owner writes in a notebook" {
+  key: (Text, Text, Text) = ("ann", "full", "mill")
+  expect is_allowed("ann", current => current.notes.put(key, Private("ann", 12)))
+  expect not is_allowed("ann", current => current.notes.put(key, Private("bo", 12)))
+  expect not is_allowed("bo", current => current.notes.put(key, Private(each("ann", "bo"), 12)))
+}

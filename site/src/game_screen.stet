@@ -1,11 +1,13 @@
 // One game, from the invitation to the finish.
 import ../../src/chat
+import ../../src/notebook
 import ../../src/playing
 import ../../src/playing { Board }
 import ./chat_panel { ChatPanel }
 import ./game_headers { BuildingHeader, FinishedHeader, WaitingHeader }
 import ./invite_panel { InvitePanel }
 import ./layout { Shell }
+import ./notebook_panel { NotebookPanel }
 import ./own_half { OwnHalf }
 import ./result_panel { Findings, ResultPanel }
 import ./span_panel { SpanPanel }
@@ -14,6 +16,7 @@ import ./survey_panel { SurveyPanel }
 view GameScreen(id: Text) at "/games/{id}" in Shell {
   live board = await Server.playing.board(id)
   live messages = await Server.chat.messages(id)
+  live notes = await Server.notebook.notes(id)
   live sight = @board.sight
 
   <main class="flow {@sight.side.name}">
@@ -36,6 +39,7 @@ view GameScreen(id: Text) at "/games/{id}" in Shell {
           <Findings shown={shown}/>
         } else {
           <SurveyPanel id={id} sight={@sight} partner={partner}/>
+          <NotebookPanel key={id} id={id} sight={@sight} partner={partner} notes={@notes}/>
         }
       </div>
     } else {

@@ -1,0 +1,81 @@
+// The notebook's arithmetic. It works only from what a builder has seen or been told.
+
+// A height as a builder might note it down.
+pub type Noted = Int where 1 <= it <= 9_999, "Enter a whole number from 1 to 9,999."
+
+// Two readings of one landmark.
+pub data Pair { mine: Noted, theirs: Noted }
+
+// These are in hundredths of my unit.
+pub data Range { low: Int, high: Int }
+
+// What `count` of my partner's units could come to in mine. Both readings were rounded down, so
+// each stands for anything up to the next whole number.
+pub fn Pair.convert(self, count: Noted) -> Range {
+  Range {
+    low: 100 * count * @mine / (@theirs + 1),
+    high: (100 * count * (@mine + 1)).ceil_div(@theirs),
+  }
+}
+
+// The part that every pair agrees on. It's none with no pairs, or if they contradict each other.
+pub fn convert(pairs: [Pair], count: Noted) -> Range? {
+  ranges = pairs.map(pair => pair.convert(count))
+  low = try ranges.map(range => range.low).max()
+  high = try ranges.map(range => range.high).min()
+  if low < high { Range { low, high } } else { none }
+}
+
+// If both readings are right, the true conversion is inside the range, whatever the units are.
+pub proof fn range_has_the_truth(
+  pair: Pair,
+  count: Noted,
+  height: Int,
+  my_unit: Int,
+  their_unit: Int,
+) {
+  require my_unit >= 1 and their_unit >= 1
+  require pair.mine * my_unit <= height < (pair.mine + 1) * my_unit
+  require pair.theirs * their_unit <= height < (pair.theirs + 1) * their_unit
+
+  spec range = pair.convert(count)
+  claim range.low * my_unit < 100 * count * their_unit < range.high * my_unit
+
+  is_below(range.low, 100 * count, pair.mine, pair.theirs + 1, my_unit, their_unit)
+  is_above(range.high, 100 * count, pair.mine + 1, pair.theirs, my_unit, their_unit)
+}
+
+proof fn is_below(low: Int, count: Int, mine: Int, theirs: Int, my_unit: Int, their_unit: Int) {
+  require count >= 1 and theirs >= 1 and my_unit >= 1
+  require low * theirs <= count * mine and mine * my_unit < theirs * their_unit
+  claim low * my_unit < count * their_unit
+
+  prove low * theirs * my_unit <= count * mine * my_unit
+  prove count * mine * my_unit < count * theirs * their_unit
+}
+
+proof fn is_above(high: Int, count: Int, mine: Int, theirs: Int, my_unit: Int, their_unit: Int) {
+  require count >= 1 and theirs >= 1 and my_unit >= 1
+  require high * theirs >= count * mine and mine * my_unit > theirs * their_unit
+  claim high * my_unit > count * their_unit
+
+  prove high * theirs * my_unit >= count * mine * my_unit
+  prove count * mine * my_unit > count * theirs * their_unit
+}
+
+// As in "between 1.05 and 1.50".
+pub fn Range.text(self) -> Text { "between {decimal(@low)} and {decimal(@high)}" }
+
+fn decimal(hundredths: Int) -> Text { "{hundredths / 100}.{(hundredths % 100).zero_pad(2)}" }
+
+test "a second survey narrows the range, and a mistyped one leaves none" {
+  // These are readings of 34 and 139 pebbles, in units of 5 and 7.
+  (willow, tower) = (Pair { mine: 6, theirs: 4 }, Pair { mine: 27, theirs: 19 })
+  expect convert([willow], 1)?.text() == "between 1.20 and 1.75"
+  expect convert([willow, tower], 1)?.text() == "between 1.35 and 1.48"
+  expect convert([tower, willow], 10)?.text() == "between 13.50 and 14.74"
+  expect convert([willow, Pair { mine: 27, theirs: 91 }], 1) is none
+  expect convert([], 1) is none
+}
+
+expect Range { low: 5, high: 1205 }.text() == "between 0.05 and 12.05"

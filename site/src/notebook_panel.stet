@@ -1,0 +1,69 @@
+// A builder's private notebook, which turns pairs of readings into a range for the conversion.
+import ../../share/conversion
+import ../../share/conversion { Noted, Pair }
+import ../../share/sight { Sight }
+import ../../share/terms { Landmark }
+import ../../src/notebook
+import ../../src/notebook { Note }
+
+pub view NotebookPanel(id: Text, sight: Sight, partner: Str, notes: [Note]) {
+  live pairs = sight.readings.filter_map(reading => Pair {
+    mine: try Noted.of(reading.height),
+    theirs: try heard(notes, reading.landmark),
+  })
+
+  <section class="card stack notebook">
+    <header><h2>"Notebook"</h2><span class="badge">"Only you see this"</span></header>
+    if sight.readings.is_empty() {
+      <p class="muted">
+        "Take a survey, and ask {partner} what they read. Note it here, and you'll see how your two units compare."
+      </p>
+    }
+    for reading in sight.readings key reading.landmark {
+      <NoteField
+        label="{partner}'s {reading.landmark.name} reading"
+        saved={heard(notes, reading.landmark)}
+        on.write={Server.notebook.write(reading.landmark, id, value)}
+      />
+    }
+    if not @pairs.is_empty() {
+      <Converter sight={sight} partner={partner} pairs={@pairs}/>
+    }
+  </section>
+}
+
+// A note shows as soon as it's typed, while it's still being saved.
+fn heard(notes: [Note], landmark: Landmark) -> Noted? {
+  if Server.notebook.write.pending_for(landmark) is some(call) { return call.heard }
+  notes.first_where(note => note.landmark == landmark)?.heard
+}
+
+view NoteField(label: Str, saved: Noted?, on.write: Noted?) {
+  var typed = saved
+
+  <label class="line">
+    <span>{label}</span>
+    <input type="number" min="1" max="9999" value={edit @typed} on.input={on.write(@typed)}/>
+  </label>
+}
+
+view Converter(sight: Sight, partner: Str, pairs: [Pair]) {
+  var count: Noted? = none
+  live mine = sight.half.unit_name
+  live theirs = sight.partner_unit_name
+
+  if conversion.convert(pairs, 1) is some(one_unit) {
+    <p class="answer">"1 {@theirs.one} is " <b>{one_unit.text()}</b> " {@mine.many}."</p>
+    <label class="line">
+      <span>"Convert from {@theirs.many}"</span>
+      <input type="number" min="1" max="9999" value={edit @count}/>
+    </label>
+    if @count is some(count) and conversion.convert(pairs, count) is some(range) {
+      <p class="answer">"That's " <b>{range.text()}</b> " {@mine.many}."</p>
+    }
+  } else {
+    <p class="alert warning">
+      "Those two readings can't both be right. Check them with {partner}."
+    </p>
+  }
+}

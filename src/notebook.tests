@@ -1,0 +1,52 @@
+import test_tabs { css }
+import server/scenarios { wait }
+import ./account { joined }
+import ./lobby { begin }
+import ./main { play }
+import ./playing
+import ./playing { play_round, sight_of }
+
+with scenarios
+
+test "the notebook converts by what was typed in it, and keeps that" with test_tabs {
+  play(() => {
+    (ann, bo) = (joined("ann"), joined("bo"))
+    id = begin(ann, bo)
+    for builder in [copy ann, copy bo] { builder.send(Server.playing.survey(id, 1, :mill)) }
+    play_round(ann, bo, id, 0, 0)
+    for builder in [copy ann, copy bo] { builder.send(Server.playing.survey(id, 2, :tower)) }
+    (tab, sight) = (ann.open_tab("/games/{id}"), sight_of(ann, id))
+    expect tab.count(css(".answer")) == 0
+
+    // If Bo read 4, the mill is from 4 to 5 of his units, which gives round numbers to check.
+    (mill, mine) = (F64(sight.readings[0].height), sight.half.unit_name.many)
+    tab.type("bo's mill reading", "4")
+    tab.type("Convert from {sight.partner_unit_name.many}", "20")
+    expect tab.texts(css(".answer")) == [
+      "1 {sight.partner_unit_name.one} is {between(mill / 5.0, (mill + 1.0) / 4.0)} {mine}.",
+      "That's {between(mill * 4.0, (mill + 1.0) * 5.0)} {mine}.",
+    ]
+
+    tab.type("bo's tower reading", "900")
+    expect tab.is_visible("Those two readings can't both be right. Check them with bo.")
+    tab.type("bo's tower reading", "")
+    wait(1s)
+    phone = ann.open_tab("/games/{id}", browser: "phone")
+    expect phone.value("bo's mill reading") == "4" and phone.value("bo's tower reading") == ""
+  })
+}
+
+fn between(low: F64, high: F64) -> Text { "between {low.to_fixed(2)} and {high.to_fixed(2)}" }
+
+test "a note belongs to one builder, in one game" {
+  play(() => {
+    (ann, bo) = (joined("ann"), joined("bo"))
+    (id, other_id) = (begin(ann, bo), begin(ann, bo))
+    ann.send(Server.notebook.write(:mill, id, 12))
+    bo.send(Server.notebook.write(:mill, id, none))
+    expect ann.send(Server.notebook.notes(id)) == [Note { landmark: :mill, heard: 12 }]
+    expect bo.send(Server.notebook.notes(id)).is_empty()
+    expect ann.send(Server.notebook.notes(other_id)).is_empty()
+    expect joined("mal").send(Server.notebook.write(:mill, id, 1)) fails e and e.kind is :not_found
+  })
+}
