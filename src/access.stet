@@ -76,6 +76,7 @@ pub fn Seat.reveal(self, db: State) -> Reveal? { @bridge(db).reveal() }
 
 pub fn Seat.check_in_play(self) {
   if @game.guest_id is none { fail calls.invalid("Wait for a partner to join first.") }
+  if @game.abandoned_by is not none { fail calls.invalid("This game has been abandoned.") }
 }
 
 // Saves the bridge as `make_move` leaves it. That is given the side that this builder plays.

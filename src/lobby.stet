@@ -75,6 +75,6 @@ export mutation join(user: User, edit db: State, code: Text) -> Text {
     fail calls.invalid("That's your own invitation. Send it to a friend.")
   }
 
-  db.games.put(id, Game { ..game, guest_id: user.id })
+  if game.guest_id is none { db.games.put(id, Game { ..game, guest_id: user.id }) }
   id
 }

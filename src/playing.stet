@@ -1,17 +1,19 @@
 // One game, as one of its builders sees it.
+import calls
 import server/backend { User }
 import ../share/reveal { Reveal }
 import ../share/sight { Sight }
-import ../share/terms { Landmark, Rise }
+import ../share/terms { Landmark, Rise, Side }
 import ./access
 import ./account
-import ./state { State }
+import ./state { Game, State }
 
 pub data Board {
   id: Text,
   name: Text,
   partner: Text?,  // This is none until someone has joined.
   invitation_code: Text,
+  abandoned_by: Side?,
   sight: Sight,
   reveal: Reveal?,  // This is none until the bridge is finished.
 }
@@ -23,6 +25,7 @@ export query board(user: User, db: State, id: Text) -> Board {
     name: account.name_of(db, user.id),
     partner: seat.partner_id().map(partner_id => account.name_of(db, partner_id)),
     invitation_code: seat.game.invitation_code,
+    abandoned_by: seat.game.abandoned_by,
     sight: seat.sight(db),
     reveal: seat.reveal(db),
   }
@@ -45,4 +48,12 @@ export mutation survey(user: User, edit db: State, id: Text, round: Int, landmar
 export mutation withdraw_suggestion(user: User, edit db: State, id: Text, round: Int) {
   seat = access.seat(db, user, id)
   seat.move(edit db, (edit bridge, side) => bridge.withdraw_suggestion(side, round))
+}
+
+// Ends the game for both builders. That isn't a finish, so nothing is revealed.
+export mutation abandon(user: User, edit db: State, id: Text) {
+  seat = access.seat(db, user, id)
+  seat.check_in_play()
+  if seat.sight(db).is_finished() { fail calls.invalid("This bridge is already finished.") }
+  db.games.put(id, Game { ..seat.game, abandoned_by: seat.side })
 }

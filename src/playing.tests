@@ -2,6 +2,7 @@ import tasks
 import test_tabs { css }
 import server/scenarios { TestClient, becomes_true, kill, start, wait }
 import ./account { joined, signed_in }
+import ./chat
 import ./lobby
 import ./lobby { begin }
 import ./main { play }
@@ -219,5 +220,41 @@ test "two builders who ask for the same survey at once spend only one" {
       expect sight.surveys_left() == 1 and sight.own_suggestion is none
       expect sight.partners_suggestion is none
     })
+  })
+}
+
+test "a builder abandons a game, which ends it for both and reveals nothing" with test_tabs {
+  play(() => {
+    (ann, bo) = (joined("ann"), joined("bo"))
+    id = begin(ann, bo)
+    for _ in 0..2 { play_round(ann, bo, id, 1, 1) }
+    bo.send(Server.playing.place(id, 3, 0))
+    (host, guest) = (ann.open_tab("/games/{id}"), bo.open_tab("/games/{id}"))
+    guest.click("Abandon this game")
+    guest.click("Abandon it")
+    expect guest.has_text(css("main header"), "You abandoned this game.")
+    expect becomes_true(5s, () => host.has_text(css("main header"), "bo abandoned this game."))
+    expect host.count(css("main button")) == 0 and host.count(css(".half.west")) == 1
+
+    for call in [
+      Server.playing.place(id, 3, 0),
+      Server.playing.survey(id, 3, :crag),
+      Server.playing.abandon(id),
+      Server.chat.send(id, "Come back"),
+    ] {
+      expect ann.send(call) fails e and e.message == "This game has been abandoned."
+    }
+
+    expect ann.send(Server.playing.board(id)).reveal is none
+  })
+}
+
+test "a finished game can't be abandoned, and nor can someone else's" {
+  play(() => {
+    (ann, bo) = (joined("ann"), joined("bo"))
+    id = begin(ann, bo)
+    expect joined("mal").send(Server.playing.abandon(id)) fails e and e.kind is :not_found
+    for _ in 0..3 { play_round(ann, bo, id, 0, 0) }
+    expect ann.send(Server.playing.abandon(id)) fails e and e.message.contains("already finished")
   })
 }

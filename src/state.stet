@@ -27,6 +27,7 @@ pub data Game {
   spans: Spans,
   invitation_code: Text,
   hosted_at: Moment,
+  abandoned_by: Side? = none,
 } where guest_id != some(host_id)
 
 pub fn Game.side_of(self, user_id: Str) -> Side? {
@@ -135,7 +136,9 @@ fn may_change_game(user_id: Str, old_game: Game?, new_game: Game?) -> Bool {
     (some(was), some(now)) => now.host_id == was.host_id
       and now.spans == was.spans
       and now.guest_id == (was.guest_id else user_id)
-      and now.side_of(user_id) is not none
+      and now.side_of(user_id) is some(side)
+      and was.abandoned_by is none
+      and (now.abandoned_by else side) == side
   }
 }
 
@@ -145,7 +148,7 @@ fn may_change_bridge(user_id: Str, game: Game?, old_bridge: Bridge?, new_bridge:
   side = current.side_of(user_id) else return false
   now = new_bridge else return false
   was = old_bridge else return now.is_fresh(current.spans)
-  current.guest_id is not none and now.follows(was, side)
+  current.guest_id is not none and current.abandoned_by is none and now.follows(was, side)
 }
 
 fn opened<T: Copy + Owned>(row: Private<T>?, owner: Str) -> T? {

@@ -46,6 +46,17 @@ test "people take only free seats, and keep them" {
   expect not is_allowed("ann", current => current.games.put("full", longer))
 }
 
+test "a builder abandons a game only in their own name, and then nobody moves" {
+  abandoned = Game { ..anns_game("bo", "B"), abandoned_by: :west }
+  expect is_allowed("ann", current => current.games.put("full", abandoned))
+  expect not is_allowed(each("bo", "cy"), current => current.games.put("full", abandoned))
+  expect not may_change_game("ann", abandoned, anns_game("bo", "B"))
+
+  var moved = built([])
+  moved.place(:east, 1, 2)
+  expect not may_change_bridge("bo", abandoned, built([]), moved)
+}
+
 test "only its host cancels a game, and only while the seat is free" {
   expect is_allowed("ann", current => current.games.remove("open"))
   expect not is_allowed("bo", current => current.games.remove("open"))

@@ -4,7 +4,13 @@ import ../../share/sight { Sight }
 import ../../src/chat
 import ../../src/chat { Message, MessageText }
 
-pub view ChatPanel(id: Text, sight: Sight, partner: Str, messages: [Message]) {
+pub view ChatPanel(
+  id: Text,
+  sight: Sight,
+  partner: Str,
+  messages: [Message],
+  is_open: Bool = true,
+) {
   // This goes up with each message that's sent from here, to scroll the log to its end.
   var sent = 0
 
@@ -16,7 +22,9 @@ pub view ChatPanel(id: Text, sight: Sight, partner: Str, messages: [Message]) {
   <section class="card chat">
     <h2>"Across the gorge"</h2>
     <div class="log" role="log" aria-label="Messages" tabindex="0" follow={@sent}>
-      if messages.is_empty() {
+      if messages.is_empty() and not is_open {
+        <p class="hint">"Nothing was said."</p>
+      } else if messages.is_empty() {
         <p class="hint">
           "{partner} can't see your half or your numbers, but you can say whatever you like."
         </p>
@@ -36,31 +44,39 @@ pub view ChatPanel(id: Text, sight: Sight, partner: Str, messages: [Message]) {
         </p>
       }
     </div>
-    if not sight.is_finished() {
+    if is_open and not sight.is_finished() {
       <div class="phrases">
         for (label, text) in phrases(sight) key label {
           <button class="small" on.click={await send(text)}>{label}</button>
         }
       </div>
     }
-    <form
-      on.submit={
-        await send(form)
-        form.reset()
-      }
-    >
-      <div>
-        <input
-          name="text"
-          aria-label="Message"
-          placeholder="Message {partner}"
-          autocomplete="off"
-          required
-        />
-      </div>
-      <button class="icon" aria-label="Send"><Icon name={icons.send_horizontal}/></button>
-    </form>
+    if is_open {
+      <MessageForm partner={partner} on.send={await send(value)}/>
+    }
   </section>
+}
+
+view MessageForm(partner: Str, on.send: MessageText) {
+  fn submit(text: MessageText) { await on.send(text) }
+
+  <form
+    on.submit={
+      await submit(form)
+      form.reset()
+    }
+  >
+    <div>
+      <input
+        name="text"
+        aria-label="Message"
+        placeholder="Message {partner}"
+        autocomplete="off"
+        required
+      />
+    </div>
+    <button class="icon" aria-label="Send"><Icon name={icons.send_horizontal}/></button>
+  </form>
 }
 
 // The things that builders say most, each with the label of its button.

@@ -59,3 +59,16 @@ fn outcome(shown: Reveal, side: Side, partner: Str) -> Text {
   whose: Text = if is_higher { "Your" } else { "{partner}'s" }
   "You missed by {pebbles(shown.miss)}. {whose} half ended higher."
 }
+
+pub view AbandonedHeader(partner: Str, is_own_doing: Bool) {
+  <title>"Left unfinished"</title>
+  <header>
+    <hgroup>
+      <h1>"Left unfinished, with {partner}"</h1>
+      <p role="status">
+        "{if is_own_doing { "You" } else { partner }} abandoned this game. Its true heights stay in the mist."
+      </p>
+    </hgroup>
+    <a class="button" href="/">"Your games"</a>
+  </header>
+}

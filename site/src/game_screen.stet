@@ -1,10 +1,13 @@
 // One game, from the invitation to the finish.
+import widgets/dialog
 import ../../src/chat
+import ../../src/chat { Message }
 import ../../src/notebook
+import ../../src/notebook { Note }
 import ../../src/playing
 import ../../src/playing { Board }
 import ./chat_panel { ChatPanel }
-import ./game_headers { BuildingHeader, FinishedHeader, WaitingHeader }
+import ./game_headers { AbandonedHeader, BuildingHeader, FinishedHeader, WaitingHeader }
 import ./invite_panel { InvitePanel }
 import ./layout { Shell }
 import ./notebook_panel { NotebookPanel }
@@ -20,36 +23,76 @@ view GameScreen(id: Text) at "/games/{id}" in Shell {
   live sight = @board.sight
 
   <main class="flow {@sight.side.name}">
-    if @board.partner is some(partner) {
-      if @board.reveal is some(shown) {
-        <FinishedHeader shown={shown} side={@sight.side} partner={partner}/>
-      } else {
-        <BuildingHeader sight={@sight} partner={partner}/>
+    match (@board.partner, @board.abandoned_by) {
+      (none, _) => {
+        <WaitingHeader sight={@sight}/>
+        <div class="panels">
+          <div class="card scene"><OwnHalf sight={@sight}/></div>
+          <InvitePanel board={@board}/>
+        </div>
       }
-
-      // The conversation is outside the branches, so that the finish doesn't interrupt typing.
-      <div class="panels">
-        if @board.reveal is some(shown) {
-          <ResultPanel shown={shown} names={names_by_side(@board, partner)}/>
-        } else {
-          <SpanPanel key={@sight.round()} id={id} sight={@sight} partner={partner}/>
-        }
-        <ChatPanel key={id} id={id} sight={@sight} partner={partner} messages={@messages}/>
-        if @board.reveal is some(shown) {
-          <Findings shown={shown}/>
-        } else {
-          <SurveyPanel id={id} sight={@sight} partner={partner}/>
-          <NotebookPanel key={id} id={id} sight={@sight} partner={partner} notes={@notes}/>
-        }
-      </div>
-    } else {
-      <WaitingHeader sight={@sight}/>
-      <div class="panels">
-        <div class="card scene"><OwnHalf sight={@sight}/></div>
-        <InvitePanel board={@board}/>
-      </div>
+      (some(partner), none) => <Playing
+        key={id}
+        board={@board}
+        partner={partner}
+        messages={@messages}
+        notes={@notes}
+      />
+      (some(partner), some(side)) => {
+        <AbandonedHeader partner={partner} is_own_doing={side == @sight.side}/>
+        <div class="panels">
+          <div class="card scene"><OwnHalf sight={@sight}/></div>
+          <ChatPanel id={id} sight={@sight} partner={partner} messages={@messages} is_open={false}/>
+        </div>
+      }
     }
   </main>
+}
+
+view Playing(board: Board, partner: Text, messages: [Message], notes: [Note]) {
+  live id = board.id
+  live sight = board.sight
+
+  if board.reveal is some(shown) {
+    <FinishedHeader shown={shown} side={@sight.side} partner={partner}/>
+  } else {
+    <BuildingHeader sight={@sight} partner={partner}/>
+  }
+
+  // The conversation is outside the branches, so that the finish doesn't interrupt typing.
+  <div class="panels">
+    if board.reveal is some(shown) {
+      <ResultPanel shown={shown} names={names_by_side(board, partner)}/>
+    } else {
+      <SpanPanel key={@sight.round()} id={@id} sight={@sight} partner={partner}/>
+    }
+    <ChatPanel id={@id} sight={@sight} partner={partner} messages={messages}/>
+    if board.reveal is some(shown) {
+      <Findings shown={shown}/>
+    } else {
+      <SurveyPanel id={@id} sight={@sight} partner={partner}/>
+      <NotebookPanel id={@id} sight={@sight} partner={partner} notes={notes}/>
+    }
+  </div>
+  if board.reveal is none { <AbandonButton id={@id} partner={partner}/> }
+}
+
+view AbandonButton(id: Text, partner: Text) {
+  action abandon() {
+    skip if running
+
+    is_sure = await dialog.confirm(
+      "Abandon this game?",
+      detail: "It ends for {partner} too, and neither of you will see the true heights.",
+      accept: "Abandon it",
+      decline: "Keep building",
+      is_destructive: true,
+    )
+
+    if is_sure { await Server.playing.abandon(id) }
+  }
+
+  <footer><button class="ghost small" on.click={abandon()}>"Abandon this game"</button></footer>
 }
 
 fn names_by_side(board: Board, partner: Text) -> List<Text> {
