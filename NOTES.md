@@ -42,4 +42,5 @@ Playing:
 - A message has up to 500 characters, and a game up to 1,000 messages. Builders can go on talking after the finish.
 - A host can have ten games waiting for a partner, and can cancel one until someone joins. An invitation doesn't expire.
 - Either builder can abandon a game before the finish. Its messages can still be read, but nobody can add to them.
+- After the finish, either builder can deal one rematch, and is its host. Their partner is seated in it without being asked.
 - A move that was made on an out-of-date screen, for a round that's already built, is refused.

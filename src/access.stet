@@ -39,6 +39,10 @@ pub fn Seat.partner_id(self) -> Text? {
   }
 }
 
+pub fn Seat.rematch_id(self, db: State) -> Text? {
+  db.games.find(it => it.rematch, @id).map(found => found.0)
+}
+
 // Returns the id and the game that a code invites the user to, or that they're already in.
 pub fn invitation(db: State, user: User, code: Str) -> (Text, Game) {
   (id, game) = db.games.find(it => it.code, invitation_code.plain(code))

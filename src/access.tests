@@ -1,6 +1,7 @@
 import server/access_test { Customer }
 import server/scenarios { TestClient, anonymous }
 import server/two_worlds
+import ../share/terms { Landmark }
 import ./account { joined, signed_in }
 import ./main { play }
 import ./notebook
@@ -55,13 +56,8 @@ fn set_up_users(name: Str) -> Customer {
   expect signed_out.post("/_calls/sign_out", "").status() == 204
   ((clerk, _), (leaver, leaver_id)) =
     (invited("clerk-{name}", :staff), invited("left-{name}", :staff))
-  (id, _) = (begin(leaver, user), user.send(Server.lobby.host(3)))
-  user.send(Server.playing.place(id, 1, 2))
-  user.send(Server.chat.send(id, "Hello from {name}"))
-  user.send(Server.notebook.write(:mill, id, 12))
-  user.send(Server.playing.take_back(id, 1))
-  user.send(Server.playing.survey(id, 1, :willow))
-  user.send(Server.playing.withdraw_suggestion(id, 1))
+  _ = user.send(Server.lobby.host(3))
+  play_games(leaver, user, name)
   Customer {
     people: [user],
     staff: [copy admin, copy clerk],  // They may see every user's data.
@@ -81,4 +77,21 @@ fn try_everything(host: TestClient, guest: TestClient) -> Text {
   guest.send(Server.playing.withdraw_suggestion(id, 1))
   play_round(host, guest, id, 1, -2)
   id
+}
+
+// Leaves a game in its last round, and two finished ones, of which one has had its rematch.
+fn play_games(host: TestClient, guest: TestClient, name: Str) {
+  finished_ids = [begin(host, guest), begin(host, guest)]
+  for id in finished_ids {
+    for _ in 0..3 { play_round(host, guest, id, 0, 0) }
+  }
+
+  id = guest.send(Server.lobby.rematch(finished_ids[0], 3))
+  for _ in 0..2 { play_round(host, guest, id, 0, 0) }
+  guest.send(Server.chat.send(id, "Hello from {name}"))
+  guest.send(Server.notebook.write(:mill, id, 12))
+  guest.send(Server.playing.place(id, 3, 2))
+  guest.send(Server.playing.take_back(id, 3))
+  for landmark in Landmark.all { guest.send(Server.playing.survey(id, 3, landmark)) }
+  guest.send(Server.playing.withdraw_suggestion(id, 3))
 }

@@ -1,9 +1,11 @@
 import tasks
 import test_tabs { css, open_tab }
-import server/scenarios { TestClient, anonymous, becomes_true, kill, start }
+import server/scenarios { TestClient, anonymous, becomes_true, kill, start, wait }
 import ./account { join_by_form, joined }
+import ./finish { finish, saved_deal }
 import ./main { play }
 import ./playing
+import ./playing { play_round, sight_of }
 
 with scenarios
 
@@ -115,5 +117,74 @@ test "a game is dealt once, even if the call is sent again after the server is k
     start([])
     expect same_call.send(Server.lobby.host(5)) == id
     expect ann.send(Server.lobby.games()).size == 1
+  })
+}
+
+test "after the finish, either builder hosts the next game for both" with test_tabs {
+  play(() => {
+    (ann, bo) = (joined("ann"), joined("bo"))
+    id = begin(ann, bo)
+    expect bo.send(Server.lobby.rematch(id, 3)) fails e and e.message.contains("Finish this")
+    for _ in 0..3 { play_round(ann, bo, id, 0, 0) }
+    expect joined("mal").send(Server.lobby.rematch(id, 3)) fails e and e.kind is :not_found
+
+    (anns_tab, bos_tab) = (ann.open_tab("/games/{id}"), bo.open_tab("/games/{id}"))
+    bos_tab.click("4 spans")
+    bos_tab.click("Deal the next game")
+    expect bos_tab.is_visible("Round 1 of 4") and bos_tab.count(css(".half.west")) == 1
+    wait(5s)
+    anns_tab.click("Go to the next game")
+    expect anns_tab.address() == bos_tab.address() and anns_tab.count(css(".half.east")) == 1
+  })
+}
+
+test "two builders who ask for a rematch at once get one game" {
+  play(() => {
+    simulate(only: [], () => {
+      builders = [joined("ann"), joined("bo")]
+      id = begin(builders[0], builders[1])
+      for _ in 0..3 { play_round(builders[0], builders[1], id, 0, 0) }
+      replies = tasks.map_index(2, i => builders[i].post_call(Server.lobby.rematch(id, 3)))
+      expect replies.count(reply => reply.status() == 200) == 1
+      expect replies.count(reply => reply.contains("already been dealt")) == 1
+      expect builders[1].send(Server.lobby.games()).size == 2
+    })
+  })
+}
+
+test "the first screen says whose move it is in each game" with test_tabs {
+  play(() => {
+    (ann, bo, cy) = (joined("ann"), joined("bo"), joined("cy"))
+    tab = ann.open_tab("/")
+    expect tab.count(css(".games li")) == 0 and tab.count(css(".stats")) == 0
+
+    with_bo = begin(ann, bo, 4)
+    play_round(ann, bo, with_bo, 0, 0)
+    bo.send(Server.playing.place(with_bo, 2, 0))
+    ann.send(Server.playing.place(begin(cy, ann, 6), 1, 0))
+    _ = ann.send(Server.lobby.host(8))
+    wait(5s)
+    expect tab.texts(css(".games h3")) == ["With bo", "No partner yet", "With cy"]
+    expect tab.texts(css(".games .badge")) == ["Your move", "Invite a friend", "Their move"]
+    expect tab.texts(css(".games p")) == ["Round 2 of 4", "8 spans each", "Round 1 of 6"]
+  })
+}
+
+test "past games are listed with their misses, and only finished ones count" with test_tabs {
+  play(() => {
+    (ann, bo, cy) = (joined("ann"), joined("bo"), joined("cy"))
+    (exact, missed) = (begin(ann, bo), begin(cy, ann))
+    finish(ann, bo, exact, 0)
+    finish(cy, ann, missed, 2)
+    bo.send(Server.playing.abandon(begin(ann, bo, 7)))
+    miss = 2 * (saved_deal(missed).west.unit - saved_deal(missed).east.unit).abs()
+
+    tab = ann.open_tab("/")
+    expect tab.count(css(".games li")) == 0
+    expect tab.texts(css(".stats dd")) == ["2", "1", "{miss / 2}.0 pebbles"]
+    expect tab.texts(css(".row-link")) == ["bo", "cy", "bo"]
+    expect tab.texts(css("tbody .badge")) == ["Abandoned", "{miss} pebbles", "Exact"]
+    tab.click("cy")
+    expect tab.address() == "/games/{missed}"
   })
 }

@@ -14,6 +14,7 @@ pub data Board {
   partner: Text?,  // This is none until someone has joined.
   invitation_code: Text,
   abandoned_by: Side?,
+  rematch_id: Text?,
   sight: Sight,
   reveal: Reveal?,  // This is none until the bridge is finished.
 }
@@ -26,6 +27,7 @@ export query board(user: User, db: State, id: Text) -> Board {
     partner: seat.partner_id().map(partner_id => account.name_of(db, partner_id)),
     invitation_code: seat.game.invitation_code,
     abandoned_by: seat.game.abandoned_by,
+    rematch_id: seat.rematch_id(db),
     sight: seat.sight(db),
     reveal: seat.reveal(db),
   }

@@ -28,7 +28,8 @@ pub data Game {
   invitation_code: Text,
   hosted_at: Moment,
   abandoned_by: Side? = none,
-} where guest_id != some(host_id)
+  rematch_of: Text? = none,  // The id of the game that the same two builders played before it.
+} where guest_id != some(host_id) and (abandoned_by is none or guest_id is not none)
 
 pub fn Game.side_of(self, user_id: Str) -> Side? {
   // The rules and the code both call this, so only these claims would notice a mistake in it.
@@ -39,11 +40,16 @@ pub fn Game.side_of(self, user_id: Str) -> Side? {
   if @guest_id is some(guest_id) and guest_id == user_id { :east } else { none }
 }
 
-pub data GameIndexes { builder: store.Index<Text>, code: store.Index<Text> }
+pub data GameIndexes {
+  builder: store.Index<Text>,
+  code: store.Index<Text>,
+  rematch: store.Index<Text>,
+}
 
 pub GameIndexes is store.Indexes<Text, Game> {
   fn add_keys(edit self, _id: Text, game: Game) {
     @code.add_unique(invitation_code.plain(game.invitation_code))
+    if game.rematch_of is some(earlier_id) { @rematch.add_unique(earlier_id) }
     @builder.add(game.host_id)
     if game.guest_id is some(guest_id) { @builder.add(guest_id) }
   }
@@ -95,7 +101,7 @@ pub State is saved_state.Stored {
     )
 
     is_fair_change = games.all_changes(before.games, (_, old_game, new_game) => {
-      may_change_game(tx.user_id, old_game, new_game)
+      before.may_change_game(tx.user_id, old_game, new_game)
     })
 
     kept_seats = tx.keeps_rule("people take only free seats, and keep them", is_fair_change)
@@ -128,10 +134,10 @@ pub State is saved_state.Stored {
 }
 
 // A game is none before it's hosted, and after it's canceled.
-fn may_change_game(user_id: Str, old_game: Game?, new_game: Game?) -> Bool {
+fn State.may_change_game(self, user_id: Str, old_game: Game?, new_game: Game?) -> Bool {
   match (old_game, new_game) {
     (none, none) => true
-    (none, some(hosted)) => hosted.host_id == user_id and hosted.guest_id is none
+    (none, some(hosted)) => hosted.host_id == user_id and @may_seat_guest(hosted)
     (some(canceled), none) => canceled.host_id == user_id and canceled.guest_id is none
     (some(was), some(now)) => now.host_id == was.host_id
       and now.spans == was.spans
@@ -140,6 +146,15 @@ fn may_change_game(user_id: Str, old_game: Game?, new_game: Game?) -> Bool {
       and was.abandoned_by is none
       and (now.abandoned_by else side) == side
   }
+}
+
+// A new game's second seat is free, unless it's a rematch between the same two people.
+fn State.may_seat_guest(self, hosted: Game) -> Bool {
+  guest_id = hosted.guest_id else return true
+  hosted.rematch_of is some(earlier_id)
+    and @games.get(earlier_id) is some(earlier)
+    and earlier.side_of(hosted.host_id) is not none
+    and earlier.side_of(guest_id) is not none
 }
 
 // `game` is as the change leaves it.

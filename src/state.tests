@@ -38,6 +38,13 @@ test "nobody hosts a game in someone else's name, or seats a stranger in it" {
   expect not is_allowed("ann", current => current.games.put("open", anns_game("cy", "A")))
 }
 
+test "a rematch seats only the partner from the earlier game" {
+  (guest_id, earlier_id) = (each("bo", "cy"), each("full", "open"))
+  rematch = Game { ..anns_game(guest_id, "C"), rematch_of: earlier_id }
+  expect is_allowed("ann", current => current.games.put("new", rematch))
+    == (guest_id == "bo" and earlier_id == "full")
+}
+
 test "people take only free seats, and keep them" {
   expect is_allowed("cy", current => current.games.put("open", anns_game("cy", "A")))
   expect not is_allowed("cy", current => current.games.put("full", anns_game("cy", "B")))
@@ -50,7 +57,7 @@ test "a builder abandons a game only in their own name, and then nobody moves" {
   abandoned = Game { ..anns_game("bo", "B"), abandoned_by: :west }
   expect is_allowed("ann", current => current.games.put("full", abandoned))
   expect not is_allowed(each("bo", "cy"), current => current.games.put("full", abandoned))
-  expect not may_change_game("ann", abandoned, anns_game("bo", "B"))
+  expect not State {}.may_change_game("ann", abandoned, anns_game("bo", "B"))
 
   var moved = built([])
   moved.place(:east, 1, 2)

@@ -12,6 +12,7 @@ import ./invite_panel { InvitePanel }
 import ./layout { Shell }
 import ./notebook_panel { NotebookPanel }
 import ./own_half { OwnHalf }
+import ./rematch_panel { RematchPanel }
 import ./result_panel { Findings, ResultPanel }
 import ./span_panel { SpanPanel }
 import ./survey_panel { SurveyPanel }
@@ -69,6 +70,7 @@ view Playing(board: Board, partner: Text, messages: [Message], notes: [Note]) {
     <ChatPanel id={@id} sight={@sight} partner={partner} messages={messages}/>
     if board.reveal is some(shown) {
       <Findings shown={shown}/>
+      <RematchPanel board={board} partner={partner}/>
     } else {
       <SurveyPanel id={@id} sight={@sight} partner={partner}/>
       <NotebookPanel id={@id} sight={@sight} partner={partner} notes={notes}/>

@@ -3,6 +3,7 @@ import calls
 import router
 import ../../share/invitation_code
 import ../../src/lobby
+import ./game_lists { OpenGames, PastGames }
 import ./host_form { HostForm }
 import ./layout { Field, Shell }
 
@@ -10,22 +11,24 @@ view HomeScreen() at "/" in Shell {
   live games = await Server.lobby.games()
 
   <main class="flow">
-    <h1>"Your games"</h1>
+    <h1>"Your bridges"</h1>
+    <OpenGames games={@games}/>
     <div class="columns">
       <section class="card stack wide">
         <h2>"Host a game"</h2>
+        <p>"Choose how many spans each of you gets, and then invite a friend."</p>
         <HostForm
           label="Deal a game"
           on.host={router.push("/games/{await Server.lobby.host(value)}")}
         />
       </section>
-      <section class="card stack"><h2>"Join a friend"</h2><CodeForm/></section>
+      <section class="card stack">
+        <h2>"Join a friend"</h2>
+        <p>"Open the link that they sent, or type their code."</p>
+        <CodeForm/>
+      </section>
     </div>
-    <ul class="list">
-      for game in @games {
-        <li><a href="/games/{game.id}">"{game.spans} spans each"</a></li>
-      }
-    </ul>
+    <PastGames games={@games}/>
   </main>
 }
 

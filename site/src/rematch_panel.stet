@@ -1,0 +1,20 @@
+// The way from a finished game to the same builders' next one.
+import router
+import ../../src/lobby
+import ../../src/playing { Board }
+import ./host_form { HostForm }
+
+pub view RematchPanel(board: Board, partner: Str) {
+  <section class="card stack">
+    <h2>"Build another with {partner}"</h2>
+    if board.rematch_id is some(id) {
+      <p role="status">"Your next game has been dealt, with new banks and new units."</p>
+      <a class="button primary" href="/games/{id}">"Go to the next game"</a>
+    } else {
+      <HostForm
+        label="Deal the next game"
+        on.host={router.push("/games/{await Server.lobby.rematch(board.id, value)}")}
+      />
+    }
+  </section>
+}
