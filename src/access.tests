@@ -8,6 +8,7 @@ import ./notebook
 import ./people { invited }
 import ./playing
 import ./playing { play_round }
+import ./reset
 import ./chat
 import ./lobby
 import ./lobby { begin }
@@ -43,6 +44,41 @@ test "only staff can tell what a member's email address is" with scenarios {
   })
 }
 
+test "a builder can't tell what span their partner placed, or what they noted" with scenarios {
+  set_time_limit(5m)
+  is_span = each(true, false)
+  two_worlds.run(play, worlds => {
+    (ann, bo) = (joined("ann"), joined("bo"))
+    id = try_everything(ann, bo)
+    _ = worlds.secretly_either(
+      owner: ann,
+      outsiders: [copy bo, anonymous()],
+      () => ann.post_call(
+        if is_span { Server.playing.place(id, 2, 3) } else { Server.notebook.write(:mill, id, 7) }
+      ),
+      () => ann.post_call(
+        if is_span { Server.playing.place(id, 2, -1) } else { Server.notebook.write(:mill, id, 8) }
+      ),
+    )
+
+    // Building the round mustn't tell him either.
+    bo.send(Server.playing.place(id, 2, 0))
+  })
+}
+
+test "not even an admin can tell what two builders say" with scenarios {
+  set_time_limit(5m)
+  two_worlds.run(play, worlds => {
+    (ann, admin) = (joined("ann"), signed_in("admin"))
+    (id, _) = (begin(ann, joined("bo")), try_everything(ann, admin))
+    _ = worlds.secretly(
+      owner: ann,
+      outsiders: [admin],
+      () => ann.post_call(Server.chat.send(id, "Psst")),
+    )
+  })
+}
+
 // List what a lower role may use after `except`, so that a route that's added later is refused too.
 const only_for_admins = """
   /_calls/people/* except /_calls/people/list /_calls/people/invite /_calls/people/withdraw
@@ -71,7 +107,9 @@ fn set_up_users(name: Str) -> Customer {
 // a game in which both have placed one span.
 fn try_everything(host: TestClient, guest: TestClient) -> Text {
   guest.send(Server.lobby.cancel(guest.send(Server.lobby.host(3))))
+  expect guest.send(Server.reset.set_password("a-wrong-code", "a-password")) fails _
   id = begin(host, guest)
+  expect guest.send(Server.lobby.rematch(id, 3)) fails _
   guest.send(Server.playing.take_back(id, 1))
   guest.send(Server.playing.survey(id, 1, :willow))
   guest.send(Server.playing.withdraw_suggestion(id, 1))

@@ -1,4 +1,4 @@
-import ./deal { small_deal }
+import ./deal { Bank, Skyline, small_deal }
 
 // The small deal, after a round for each pair of rises.
 pub fn built(rises: [(Rise, Rise)]) -> Bridge {
@@ -129,6 +129,26 @@ test "the truth is shown only after the last span" {
   expect shown.miss == 4
   expect shown.surveys.map(it => it.measure) == [Measure { pebbles: 139, west: 27, east: 19 }]
   expect shown.nearest_meeting == Measure { pebbles: 105, west: 21, east: 15 }
+}
+
+// The proof in secrecy.stet would say nothing if no two bridges could differ only in secrets.
+test "games with other units, and another east half, look the same from the west" {
+  var first = built([(1, 3)])
+  var second = Bridge(Deal {
+    spans: 3,
+    west: Bank { unit_name: :heron, unit: 9, height: 12, meeting: 16 },
+    east: Bank { unit_name: :oar, unit: 4, height: 40, meeting: 36 },
+    skyline: Skyline { willow: 60, mill: 61, tower: 200, crag: 333 },
+  })
+
+  second.place(:west, 1, 1)
+  second.place(:east, 1, -2)
+  agree(edit first, :willow)
+  agree(edit second, :willow)
+  first.place(:east, 2, 1)
+  second.place(:east, 2, 0)
+  expect first.differs_only_in_secrets(second, :west) and first.sight(:west) == second.sight(:west)
+  expect not first.differs_only_in_secrets(second, :east)
 }
 
 expect can_meet_exactly(small_deal())

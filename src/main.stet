@@ -15,6 +15,7 @@ import server/saved_state
 import ./access
 import ./people
 import ./routes
+import ./secrecy
 import ./state { database }
 
 // A private row is opened only for its owner, for a builder in its game, or by the store's rules.

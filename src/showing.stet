@@ -64,3 +64,26 @@ fn Bridge.nearest_meeting(self) -> Int {
   @deal.meetings().min_by(height => (2 * Int(height) - both_tips).abs())
     else panic("every deal has a meeting")
 }
+
+// This lists all that a builder is meant to know of an unfinished bridge, for secrecy.stet. It
+// leaves out the size of each unit, every true height, and the partner's bank, spans and readings.
+// Its body mustn't call `sight`, or a leak there would excuse itself.
+pub fn Bridge.differs_only_in_secrets(self, other: Bridge, side: Side) -> Bool {
+  claim if result { identical(@sight(side), other.sight(side)) }
+  claim if result { @reveal() is none and other.reveal() is none }
+
+  (own, others) = (@deal.bank(side), other.deal.bank(side))
+  @rounds.size < @deal.spans
+    and @deal.spans == other.deal.spans
+    and @deal.west.unit_name == other.deal.west.unit_name
+    and @deal.east.unit_name == other.deal.east.unit_name
+    and own.height == others.height
+    and @rounds.map(it => it.rise(side)) == other.rounds.map(it => it.rise(side))
+    and @placed?.side == other.placed?.side
+    and (@placed?.side != side or @placed == other.placed)
+    and @suggestion == other.suggestion
+    and @surveys == other.surveys
+    and @surveys.all(it => {
+      @deal.true_height(it.landmark) / own.unit == other.deal.true_height(it.landmark) / others.unit
+    })
+}
