@@ -20,6 +20,8 @@ h1, h2 { overflow-wrap: anywhere }
 .mark path { fill: none; stroke: var(--side); stroke-width: 3; stroke-linecap: round; stroke-linejoin: round }
 .account { display: flex; align-items: center; gap: .5rem; color: inherit; text-decoration: none }
 
+dialog.rules { width: 42rem }
+
 /* A card whose picture goes right up to its edges. */
 .card.scene { display: block; padding: 0; overflow: hidden }
 .card.scene > * { margin: 0 }

@@ -29,6 +29,7 @@ test "a host sends a link, and a newcomer joins by it" with test_tabs {
     expect host.value("Invitation link").ends_with("/join/{code}")
 
     guest = open_tab("/join/{code}")
+    expect guest.has_text(css("main"), "You've been invited to a game.")
     join_by_form(guest, "bo")
     expect guest.is_visible("ann is waiting on the west bank")
     expect guest.is_visible("You'll each have 7 spans to meet in the middle.")
@@ -186,5 +187,20 @@ test "past games are listed with their misses, and only finished ones count" wit
     expect tab.texts(css("tbody .badge")) == ["Abandoned", "{miss} pebbles", "Exact"]
     tab.click("cy")
     expect tab.address() == "/games/{missed}"
+  })
+}
+
+test "a visitor can read the rules, and a builder can open them during a game" with test_tabs {
+  play(() => {
+    visitor = open_tab("/")
+    expect visitor.is_visible("Build one span a round") and visitor.is_visible("Sign in")
+    expect not visitor.has_text(css("main"), "invited")
+
+    ann = joined("ann")
+    tab = ann.open_tab("/games/{begin(ann, joined("bo"))}")
+    tab.click("How to play")
+    expect tab.is_visible("Build one span a round")
+    tab.click("Close")
+    expect not tab.is_visible("Build one span a round")
   })
 }

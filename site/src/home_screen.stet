@@ -5,6 +5,7 @@ import ../../share/invitation_code
 import ../../src/lobby
 import ./game_lists { OpenGames, PastGames }
 import ./host_form { HostForm }
+import ./how_to_play { HowToPlay }
 import ./layout { Field, Shell }
 
 view HomeScreen() at "/" in Shell {
@@ -29,6 +30,9 @@ view HomeScreen() at "/" in Shell {
       </section>
     </div>
     <PastGames games={@games}/>
+    if @games.is_empty() {
+      <section><h2>"New to the gorge?"</h2><HowToPlay/></section>
+    }
   </main>
 }
 

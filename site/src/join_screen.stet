@@ -1,6 +1,7 @@
 // Where an invitation leads.
 import router
 import ../../src/lobby
+import ./how_to_play { HowToPlay }
 import ./layout { Shell }
 
 view JoinScreen(code: Text) at "/join/{code}" in Shell {
@@ -19,6 +20,7 @@ view JoinScreen(code: Text) at "/join/{code}" in Shell {
           "Take the east bank"
         </button>
       </p>
+      <section><h2>"How to play"</h2><HowToPlay/></section>
     }
   </main>
 }

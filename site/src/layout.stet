@@ -1,8 +1,10 @@
 // What the screens share.
 import avatar { Avatar }
+import icons { Icon }
 import widgets/dialog
 import widgets/toasts
 import ../../src/account
+import ./how_to_play { HowToPlay }
 import ./sign_in { SignInAgain }
 
 // Goes around every screen, including those that a visitor sees.
@@ -22,6 +24,7 @@ pub view Layout(children: view()) {
 // Goes around the screens that need an account.
 pub view Shell(children: view()) in Layout {
   live name = await Server.account.my_name()
+  var shows_rules = false
 
   // Shows what a partner does as soon as they do it.
   task live { await Server.follow_changes() }
@@ -30,19 +33,44 @@ pub view Shell(children: view()) in Layout {
     <header>
       <Brand/>
       <div class="row end">
+        <button class="ghost small" aria-label="How to play" on.click={@shows_rules = true}>
+          <Icon name={icons.book_open}/>
+          <span class="wide-only">"How to play"</span>
+        </button>
         <a class="account" href="/account" aria-label="Your account">
           <Avatar name={@name}/>
           <span class="wide-only">{@name}</span>
         </a>
-        <button class="ghost small" on.click={Server.sign_out("/")}>"Sign out"</button>
+        <button class="ghost small" aria-label="Sign out" on.click={Server.sign_out("/")}>
+          <Icon name={icons.log_out}/>
+          <span class="wide-only">"Sign out"</span>
+        </button>
       </div>
     </header>
     children()
   </div>
+  if @shows_rules { <RulesDialog on.close={@shows_rules = false}/> }
+}
+
+view RulesDialog(on.close) {
+  <dialog.Dialog class="rules" aria-label="How to play" on.close={on.close()}>
+    <header>
+      <h2>"How to play"</h2>
+      <button class="ghost icon" aria-label="Close" on.click={on.close()}>
+        <Icon name={icons.x}/>
+      </button>
+    </header>
+    <div><HowToPlay/></div>
+  </dialog.Dialog>
 }
 
 // Goes around a form that is about an account.
-pub view Narrow(children: view()) in Layout { <main class="flow narrow">children()</main> }
+pub view Narrow(children: view()) in Layout {
+  <div class="shell">
+    <header><Brand/></header>
+    <main class="flow narrow">children()</main>
+  </div>
+}
 
 pub view Brand() {
   <a class="brand" href="/">
