@@ -210,6 +210,19 @@ test "one builder suggests a survey, the other agrees, and each gets their own r
   })
 }
 
+test "a partner's suggestion is shown beside the span, and can be taken up there" with test_tabs {
+  play(() => {
+    (ann, bo) = (joined("ann"), joined("bo"))
+    id = begin(ann, bo)
+    bo.send(Server.playing.survey(id, 1, :mill))
+    tab = ann.open_tab("/games/{id}")
+    expect tab.is_visible("bo would like to survey the mill this round.")
+    tab.click("Survey it")
+    expect sight_of(bo, id).readings.map(it => it.landmark) == [:mill]
+    expect not tab.is_visible("Survey it")
+  })
+}
+
 test "two builders who ask for the same survey at once spend only one" {
   play(() => {
     simulate(only: [], () => {

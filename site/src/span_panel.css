@@ -7,7 +7,8 @@ form, .placed { display: flex; flex-flow: row wrap; align-items: center; gap: .7
 .choices > button { flex-direction: column; gap: 0; height: 3.75rem }
 .choices svg { width: 1.6rem; height: auto; stroke: currentColor; stroke-width: 2.5; stroke-linecap: round }
 form > .primary { flex: 1 1 9rem; align-self: stretch; min-height: 2.75rem; margin: 0 }
-.placed p { flex: 1 1 14rem }
+.placed p, .nudge p { flex: 1 1 12rem; margin: 0 }
+.nudge { display: flex; align-items: center; gap: .75rem; padding: .5rem .75rem; border-radius: var(--radius); background: color-mix(in srgb, var(--side) 10%, transparent) }
 
 /* The east half is built from right to left, so its slopes are mirrored. */
 :global(.east) .choices svg { scale: -1 1 }
