@@ -9,6 +9,9 @@
   --east: light-dark(#12667a, #62c9de);
 }
 
+/* The east builder's buttons are in their own color. */
+main.east { @palette { color: #12667a; gray: warm } }
+
 /* Each bank has a color, which everything inside one of these classes can use as --side. */
 .west { --side: var(--west) }
 .east { --side: var(--east) }
@@ -21,6 +24,9 @@ h1, h2 { overflow-wrap: anywhere }
 .account { display: flex; align-items: center; gap: .5rem; color: inherit; text-decoration: none }
 
 dialog.rules { width: 42rem }
+
+.card.stack > *, .card form > p { margin-block: 0 }
+.card > header { display: flex; align-items: center; justify-content: space-between }
 
 /* A card whose picture goes right up to its edges. */
 .card.scene { display: block; padding: 0; overflow: hidden }

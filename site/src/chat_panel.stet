@@ -24,6 +24,8 @@ pub view ChatPanel(
     <div class="log" role="log" aria-label="Messages" tabindex="0" follow={@sent}>
       if messages.is_empty() and not is_open {
         <p class="hint">"Nothing was said."</p>
+      } else if messages.is_empty() and sight.is_finished() {
+        <p class="hint">"The bridge is finished, but you can still talk it over."</p>
       } else if messages.is_empty() {
         <p class="hint">
           "{partner} can't see your half or your numbers, but you can say whatever you like."

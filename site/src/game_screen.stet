@@ -61,7 +61,7 @@ view Playing(board: Board, partner: Text, messages: [Message], notes: [Note]) {
   }
 
   // The conversation is outside the branches, so that the finish doesn't interrupt typing.
-  <div class="panels">
+  <div class="panels" class.finished={board.reveal is not none}>
     if board.reveal is some(shown) {
       <ResultPanel shown={shown} names={names_by_side(board, partner)}/>
     } else {

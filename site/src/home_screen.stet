@@ -2,11 +2,13 @@
 import calls
 import router
 import ../../share/invitation_code
+import ../../share/terms { Spans }
 import ../../src/lobby
 import ./game_lists { OpenGames, PastGames }
 import ./host_form { HostForm }
 import ./how_to_play { HowToPlay }
 import ./layout { Field, Shell }
+import ./sample_bridge { Crossing }
 
 view HomeScreen() at "/" in Shell {
   live games = await Server.lobby.games()
@@ -14,15 +16,8 @@ view HomeScreen() at "/" in Shell {
   <main class="flow">
     <h1>"Your bridges"</h1>
     <OpenGames games={@games}/>
-    <div class="columns">
-      <section class="card stack wide">
-        <h2>"Host a game"</h2>
-        <p>"Choose how many spans each of you gets, and then invite a friend."</p>
-        <HostForm
-          label="Deal a game"
-          on.host={router.push("/games/{await Server.lobby.host(value)}")}
-        />
-      </section>
+    <div class="start">
+      <HostCard/>
       <section class="card stack">
         <h2>"Join a friend"</h2>
         <p>"Open the link that they sent, or type their code."</p>
@@ -34,6 +29,23 @@ view HomeScreen() at "/" in Shell {
       <section><h2>"New to the gorge?"</h2><HowToPlay/></section>
     }
   </main>
+}
+
+view HostCard() {
+  var spans: Spans = 5
+
+  <section class="card host">
+    <div class="stack">
+      <h2>"Host a game"</h2>
+      <p>"Choose how many spans each of you gets, and then invite a friend."</p>
+      <HostForm
+        label="Deal a game"
+        spans={edit @spans}
+        on.host={router.push("/games/{await Server.lobby.host(value)}")}
+      />
+    </div>
+    <div class="picture"><Crossing spans={@spans}/></div>
+  </section>
 }
 
 view CodeForm() {
@@ -49,7 +61,7 @@ view CodeForm() {
   }
 
   <form on.submit={open(form)}>
-    <Field label="Invitation code" name="code" placeholder="K7QM-2X9D" autocomplete="off" required/>
+    <Field label="Invitation code" name="code" placeholder="XXXX-XXXX" autocomplete="off" required/>
     <button>"Find the game"</button>
   </form>
 }

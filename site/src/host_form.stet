@@ -1,10 +1,8 @@
 // The form in which a host chooses how many spans each builder gets.
 import ../../share/terms { Spans, fewest_spans, most_spans }
 
-pub view HostForm(label: Str, on.host: Spans) {
-  var spans: Spans = 5
-
-  <form class="host-form" on.submit={await on.host(@spans)}>
+pub view HostForm(label: Str, edit spans: Spans, on.host: Spans) {
+  <form on.submit={await on.host(@spans)}>
     <div class="choices" role="group" aria-label="Spans for each builder">
       for count in fewest_spans..=most_spans {
         <button

@@ -1,4 +1,4 @@
-.steps { display: grid; grid-template-columns: repeat(auto-fit, minmax(14.5rem, 1fr)); gap: 1.25rem 1.75rem; margin: 0; padding: 0; list-style: none }
+.steps { display: grid; grid-template-columns: repeat(auto-fit, minmax(16rem, 1fr)); gap: 1.25rem 1.75rem; margin: 0; padding: 0; list-style: none }
 li { display: grid; align-content: start; gap: .375rem; margin: 0 }
 li > * { margin: 0 }
 li :global(svg) { width: 1.75rem; height: 1.75rem; color: var(--west) }

@@ -1,1 +1,1 @@
-.code { font: 600 1.9rem/1.2 ui-monospace, monospace; letter-spacing: .08em; text-align: center; user-select: all }
+.code { font: 600 1.9rem/1.2 ui-monospace, monospace; letter-spacing: .08em; user-select: all }

@@ -41,7 +41,7 @@ fn heard(notes: [Note], landmark: Landmark) -> Noted? {
 view NoteField(label: Str, saved: Noted?, on.write: Noted?) {
   var typed = saved
 
-  <label class="line">
+  <label>
     <span>{label}</span>
     <input type="number" min="1" max="9999" value={edit @typed} on.input={on.write(@typed)}/>
   </label>
@@ -54,7 +54,7 @@ view Converter(sight: Sight, partner: Str, pairs: [Pair]) {
 
   if conversion.convert(pairs, 1) is some(one_unit) {
     <p class="answer">"1 {@theirs.one} is " <b>{one_unit.text()}</b> " {@mine.many}."</p>
-    <label class="line">
+    <label>
       <span>"Convert from {@theirs.many}"</span>
       <input type="number" min="1" max="9999" value={edit @count}/>
     </label>

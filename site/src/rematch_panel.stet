@@ -1,10 +1,13 @@
 // The way from a finished game to the same builders' next one.
 import router
+import ../../share/terms { Spans }
 import ../../src/lobby
 import ../../src/playing { Board }
 import ./host_form { HostForm }
 
 pub view RematchPanel(board: Board, partner: Str) {
+  var spans: Spans = board.sight.spans
+
   <section class="card stack">
     <h2>"Build another with {partner}"</h2>
     if board.rematch_id is some(id) {
@@ -13,6 +16,7 @@ pub view RematchPanel(board: Board, partner: Str) {
     } else {
       <HostForm
         label="Deal the next game"
+        spans={edit @spans}
         on.host={router.push("/games/{await Server.lobby.rematch(board.id, value)}")}
       />
     }

@@ -23,16 +23,6 @@ pub view SpanPanel(id: Str, sight: Sight, partner: Str) {
           }
         </p>
       </header>
-
-      // The surveys may be out of sight below, and finishing the round would drop this suggestion.
-      if sight.partners_suggestion is some(landmark) {
-        <div class="nudge" role="status">
-          <p>"{partner} would like to survey the {landmark.name} this round."</p>
-          <button class="small" on.click={await Server.playing.survey(id, sight.round(), landmark)}>
-            "Survey it"
-          </button>
-        </div>
-      }
       if sight.placed is some(rise) {
         <div class="placed">
           <p>"Your span {describe(rise, @unit_name)}. It's built when {partner} places theirs."</p>
@@ -55,6 +45,17 @@ pub view SpanPanel(id: Str, sight: Sight, partner: Str) {
             }
           </button>
         </form>
+      }
+
+      // The surveys may be out of sight below, and finishing the round would drop this suggestion.
+      // It goes last, so that it doesn't move the buttons when it appears.
+      if sight.partners_suggestion is some(landmark) {
+        <div class="nudge" role="status">
+          <p>"{partner} would like to survey the {landmark.name} this round."</p>
+          <button class="small" on.click={await Server.playing.survey(id, sight.round(), landmark)}>
+            "Survey it"
+          </button>
+        </div>
       }
     </div>
   </section>

@@ -1,5 +1,3 @@
-header { display: flex; align-items: center; justify-content: space-between }
-
 ul { display: grid; grid-template-columns: repeat(4, minmax(0, 1fr)); gap: .625rem; margin: 0; padding: 0 }
 @media (max-width: 40rem) { ul { grid-template-columns: repeat(2, minmax(0, 1fr)) } }
 

@@ -1,3 +1,4 @@
+.caption { fill: var(--foreground); opacity: .7; font-size: .9em; font-style: italic; text-anchor: middle }
 .miss { stroke: var(--foreground); stroke-width: 2; stroke-dasharray: 3 3 }
 .pole { stroke: var(--foreground); stroke-width: 2.5; stroke-linecap: round }
 .cloth { fill: #e9b021 }
@@ -7,5 +8,5 @@
 .unit.odd { opacity: .45 }
 .deck { stroke: var(--side); stroke-width: 5 }
 .pebble { fill: light-dark(#7d7871, #b5b0a8); stroke: var(--muted); stroke-width: .5 }
-text { fill: var(--muted-foreground); font-size: 17px; text-anchor: middle }
-text.own { fill: var(--side); font-size: 21px; font-weight: 700 }
+.close-up text { fill: var(--muted-foreground); font-size: 17px; text-anchor: middle }
+.close-up .own { fill: var(--side); font-size: 21px; font-weight: 700 }

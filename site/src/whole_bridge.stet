@@ -10,11 +10,12 @@ pub view WholeBridge(shown: Reveal) {
 
   <Gorge label="Both halves at true scale. West ends at {pebbles(shown.west.tip())}, and east at {shown.east.tip()}.">
     for side in Side.all {
-      <Cliff side={side} edge={90.0} y={@scale.y(shown.of(side).heights()[0])}/>
+      <Cliff side={side} edge={112.0} y={@scale.y(shown.of(side).heights()[0])}/>
     }
     <Levels scale={@scale} x={22.0}/>
+    <text class="caption" x="400" y="26">"True heights, in pebbles above the river"</text>
     for side in Side.all {
-      arm = Arm { side, spans: shown.west.half.rises.size, edge: 90.0, middle: 400.0 }
+      arm = Arm { side, spans: shown.west.half.rises.size, edge: 112.0, middle: 400.0 }
       heights = shown.of(side).heights()
       <Spans arm={arm} scale={@scale} heights={heights}/>
       <Figure x={arm.x(0)} y={@scale.y(heights[0])} text="{heights[0]}"/>
