@@ -34,6 +34,7 @@ Playing:
 - The host chooses from 3 to 8 spans, and builds from the west bank. A span rises or falls by at most 3 units.
 - A unit is from 3 to 9 pebbles, and its name says nothing about its size.
 - Heights are counted from the river. Each bank is a whole number of its builder's units high, and too high for the bridge to reach the water.
+- Builders may reason about the units from what they see and say. A very high or low number hints at the size of one's own unit, to someone who knows how games are dealt.
 - The banks are never level with each other, so building straight across always misses.
 - I can take my span back until my partner has placed theirs. They can see that I've placed it.
 - A survey is spent only when one builder suggests a landmark and the other agrees. A suggestion lapses when the round is built. There's at most one survey in a round, and a landmark is surveyed only once.

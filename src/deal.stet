@@ -80,8 +80,11 @@ pub fn draw(spans: Spans) -> Deal {
 
   // A bank is at most two units a span from the meeting, which leaves room for a wrong guess.
   farthest = 2 * spans
-  lowest_meeting = farthest + spans * steepest + 1
-  multiple = lowest_meeting.ceil_div(min(west_unit, east_unit)) + between(0, 4)
+
+  // The meeting's true height is drawn from the same range whatever the units are. Otherwise a
+  // builder's own bank would hint at the size of their partner's unit.
+  lowest = (farthest + spans * steepest + 1) * largest_unit
+  multiple = between(lowest, lowest + 100).ceil_div(west_unit * east_unit)
   (west_meeting, east_meeting) = (multiple * east_unit, multiple * west_unit)
   (up, down) = (between(2, farthest), -between(2, farthest))
   (west_offset, east_offset) = if between(0, 1) == 0 { (up, down) } else { (down, up) }
