@@ -1,4 +1,5 @@
 import server/access_test { Customer }
+import server/request_search
 import server/scenarios { TestClient, anonymous }
 import server/two_worlds
 import ../share/terms { Landmark }
@@ -8,7 +9,6 @@ import ./notebook
 import ./people { invited }
 import ./playing
 import ./playing { play_round }
-import ./reset
 import ./chat
 import ./lobby
 import ./lobby { begin }
@@ -48,7 +48,7 @@ test "a builder can't tell what span their partner placed, or what they noted" w
   set_time_limit(5m)
   is_span = each(true, false)
   two_worlds.run(play, worlds => {
-    (ann, bo) = (joined("ann"), joined("bo"))
+    (ann, bo) = (joined("ann"), invited("bo").0)
     id = try_everything(ann, bo)
     _ = worlds.secretly_either(
       owner: ann,
@@ -70,13 +70,20 @@ test "not even an admin can tell what two builders say" with scenarios {
   set_time_limit(5m)
   two_worlds.run(play, worlds => {
     (ann, admin) = (joined("ann"), signed_in("admin"))
-    (id, _) = (begin(ann, joined("bo")), try_everything(ann, admin))
+    (id, _) = (begin(ann, invited("bo").0), try_everything(ann, admin))
     _ = worlds.secretly(
       owner: ann,
       outsiders: [admin],
       () => ann.post_call(Server.chat.send(id, "Psst")),
     )
   })
+}
+
+// This sends thousands of generated calls as those users, with restarts between them, and fails if
+// one gets a 500, as it would for a panic or a broken rule.
+test "no call breaks a rule" (seed: request_search.Seed) with scenarios {
+  set_time_limit(10m)
+  request_search.run(play, seed, set_up_users)
 }
 
 // List what a lower role may use after `except`, so that a route that's added later is refused too.
@@ -107,9 +114,10 @@ fn set_up_users(name: Str) -> Customer {
 // a game in which both have placed one span.
 fn try_everything(host: TestClient, guest: TestClient) -> Text {
   guest.send(Server.lobby.cancel(guest.send(Server.lobby.host(3))))
-  expect guest.send(Server.reset.set_password("a-wrong-code", "a-password")) fails _
+  finished_id = begin(guest, host)
+  for _ in 0..3 { play_round(guest, host, finished_id, 0, 0) }
+  _ = guest.send(Server.lobby.rematch(finished_id, 3))
   id = begin(host, guest)
-  expect guest.send(Server.lobby.rematch(id, 3)) fails _
   guest.send(Server.playing.take_back(id, 1))
   guest.send(Server.playing.survey(id, 1, :willow))
   guest.send(Server.playing.withdraw_suggestion(id, 1))
