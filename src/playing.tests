@@ -158,6 +158,20 @@ test "a builder takes a span back and places another" with test_tabs {
   })
 }
 
+test "a hidden tab's title says when it's your move" with test_tabs {
+  play(() => {
+    (ann, bo) = (joined("ann"), joined("bo"))
+    id = begin(ann, bo)
+    ann.send(Server.playing.place(id, 1, 0))
+    tab = ann.open_tab("/games/{id}")
+    expect tab.title() == "Waiting · Building with bo"
+    tab.hide()
+    wait(1m)
+    bo.send(Server.playing.place(id, 1, 0))
+    expect becomes_true(30s, () => tab.title() == "Your move · Building with bo")
+  })
+}
+
 test "a span is placed once, whatever the network does" with test_tabs {
   play(() => {
     (ann, bo) = (joined("ann"), joined("bo"))

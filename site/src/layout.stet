@@ -1,6 +1,7 @@
 // What the screens share.
 import avatar { Avatar }
 import icons { Icon }
+import tab
 import widgets/dialog
 import widgets/toasts
 import ../../src/account
@@ -28,6 +29,16 @@ pub view Shell(children: view()) in Layout {
 
   // Shows what a partner does as soon as they do it.
   task live { await Server.follow_changes() }
+
+  // That rests while the tab is hidden, but its title should still say when it's your move.
+  task check_while_hidden {
+    run while not tab.visible
+
+    loop {
+      await sleep(20s)
+      Server.refresh()
+    }
+  }
 
   <div class="shell">
     <header>
