@@ -113,6 +113,24 @@ pub fn Bridge.take_back(edit self, side: Side, round: Int) {
 
 // Whether one move by `mover` may turn `earlier` into this. The store asks it of every change.
 pub fn Bridge.follows(self, earlier: Bridge, mover: Side) -> Bool {
+  // The moves and the store's rule both rely on this, so these say what it must never allow.
+  claim if result {
+    @deal == earlier.deal and @rounds.size >= earlier.rounds.size
+  }
+
+  claim if result {
+    every i, built in earlier.rounds { @rounds[i] == built }
+  }
+
+  claim if result {
+    every i, survey in earlier.surveys { @surveys.get(i) == survey }
+  }
+
+  claim if result and @rounds.size > earlier.rounds.size {
+    earlier.placed
+      == Placed { side: mover.other(), rise: @rounds[@rounds.size - 1].rise(mover.other()) }
+  }
+
   if earlier.is_finished() { return self == earlier }
   @deal == earlier.deal and @spans_follow(earlier, mover) and @surveys_follow(earlier, mover)
 }
