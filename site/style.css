@@ -16,12 +16,14 @@ main.east { @palette { color: #12667a; gray: warm } }
 .west { --side: var(--west) }
 .east { --side: var(--east) }
 
-h1, h2 { overflow-wrap: anywhere }
+/* A name can be one very long word. */
+main { overflow-wrap: anywhere }
 
-.brand { font-family: var(--font-heading); font-size: 1.1rem; white-space: nowrap }
+.brand { margin-inline: 0 auto; font-family: var(--font-heading); font-size: 1.1rem; white-space: nowrap }
 .brand .mark { width: 2rem; height: auto; flex: none }
 .mark path { fill: none; stroke: var(--side); stroke-width: 3; stroke-linecap: round; stroke-linejoin: round }
 .account { display: flex; align-items: center; gap: .5rem; color: inherit; text-decoration: none }
+.account .wide-only { max-width: 10rem; overflow: hidden; text-overflow: ellipsis; white-space: nowrap }
 
 dialog.rules { width: 42rem }
 

@@ -95,6 +95,6 @@ pub view Mist(side: Side) {
       <stop class="fog" offset="1"/>
     </linearGradient>
     <rect x="540" width="260" height="420" fill="url(#mist)"/>
-    <path class="wisp" d="M620 70h150M680 100h120M590 372h120M650 398h150"/>
+    <path class="wisp" d="M620 70h150M680 100h120M590 352h120M650 376h150"/>
   </g>
 }

@@ -27,10 +27,10 @@ pub view OwnHalf(sight: Sight, plan: Rise? = none) {
         x1={@arm.x(joint)}
         x2={@arm.x(joint)}
         y1="34"
-        y2="400"
+        y2="388"
       />
     }
-    <text class="middle" x={@arm.x(sight.spans)} y="24">"the middle"</text>
+    <text class="middle" x={@arm.x(sight.spans)} y="410">"the middle"</text>
     if plan is some(rise) {
       (from_y, to_y) = (@scale.y(@tip), @scale.y(@tip + rise))
       <Span arm={@arm} span={@built} from_y={from_y} to_y={to_y} is_planned={true}/>

@@ -1,5 +1,6 @@
-.controls { display: grid; gap: .75rem; padding: 1rem 1.25rem 1.25rem }
+.controls { display: grid; grid-template-columns: minmax(0, 1fr); gap: .75rem; padding: 1rem 1.25rem 1.25rem }
 header { display: flex; flex-wrap: wrap; align-items: baseline; justify-content: space-between; gap: .25rem 1rem }
+.status { white-space: normal }
 h2 b { color: var(--side) }
 
 form, .placed { display: flex; flex-flow: row wrap; align-items: center; gap: .75rem; min-height: 3.75rem }

@@ -7,6 +7,6 @@
 .unit { fill: var(--side); opacity: .18 }
 .unit.odd { opacity: .45 }
 .deck { stroke: var(--side); stroke-width: 5 }
-.pebble { fill: light-dark(#7d7871, #b5b0a8); stroke: var(--muted); stroke-width: .5 }
+.pebble { fill: light-dark(#7d7871, #b5b0a8) }
 .close-up text { fill: var(--muted-foreground); font-size: 17px; text-anchor: middle }
 .close-up .own { fill: var(--side); font-size: 21px; font-weight: 700 }
