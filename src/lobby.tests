@@ -66,6 +66,17 @@ test "a host can't be their own partner, and nobody else sees the game" {
   })
 }
 
+test "someone who comes too late, or to another's game, is told so" with test_tabs {
+  play(() => {
+    ann = joined("ann")
+    id = begin(ann, joined("bo"))
+    tab = joined("cy").open_tab("/join/{code_of(ann, id)}")
+    expect tab.texts(css("h1")) == ["Someone else has already joined that game."]
+    tab.visit("/games/{id}")
+    expect tab.texts(css("h1")) == ["You have no such game."] and tab.count(css(".brand")) == 1
+  })
+}
+
 test "three people race for one seat, and exactly one gets it" {
   play(() => {
     simulate(only: [], () => {

@@ -5,7 +5,7 @@ import ./account_screen
 import ./game_screen
 import ./home_screen
 import ./join_screen
-import ./layout { Brand, Layout }
+import ./layout { Layout }
 import ./people_screen
 import ./reset_screens
 import ./welcome { Welcome }
@@ -19,12 +19,9 @@ view ErrorPage(error: CallError) at else in Layout {
   if error.kind is :signed_out and not Server.session_ended {
     <Welcome/>
   } else {
-    <div class="shell">
-      <header><Brand/></header>
-      <main class="flow narrow">
-        <h1>{error.message}</h1>
-        <p><a class="button" href="/">"Go to your games"</a></p>
-      </main>
-    </div>
+    <main class="flow narrow">
+      <h1>{error.message}</h1>
+      <p><a class="button" href="/">"Go to your games"</a></p>
+    </main>
   }
 }
