@@ -32,12 +32,23 @@ pub fn finish(host: TestClient, guest: TestClient, id: Str, above: Int) {
   }
 }
 
-// The y at which each joint of one half is drawn.
-fn joints(tab: BrowserTab, side: Str) -> List<F64> {
-  List.filled_by(tab.count(css(".half.{side} circle")), index => {
-    y = tab.attribute(css(".half.{side} circle:nth-of-type({index + 1})"), "cy")?.to_float()
-    y else panic("a joint has a y")
+pub fn coordinate(tab: BrowserTab, selector: Str, name: Str) -> F64 {
+  tab.attribute(css(selector), name)?.to_float() else panic("it has no such number")
+}
+
+// The y at which each joint of one half is drawn. Each deck has to run from one to the next.
+pub fn joints(tab: BrowserTab, side: Str) -> List<F64> {
+  found = List.filled_by(tab.count(css(".half.{side} circle")), index => {
+    coordinate(tab, ".half.{side} circle:nth-of-type({index + 1})", "cy")
   })
+
+  for span in 1..found.size {
+    deck: Text = ".half.{side} .span:nth-of-type({span}) .deck"
+    expect (coordinate(tab, deck, "y1"), coordinate(tab, deck, "y2"))
+      == (found[span - 1], found[span])
+  }
+
+  found
 }
 
 test "both builders are shown the miss, and what had been secret" {
@@ -64,6 +75,12 @@ test "both builders are shown the miss, and what had been secret" {
       expect tab.is_visible(
         "You missed by {miss.with_noun("pebble", "pebbles")}. {whose} half ended higher."
       )
+      expect tab.texts(css("h1"))
+        == [if miss <= 2 { "A bump in the road" } else { "Mind the step" }]
+      drop = coordinate(tab, ".close-up .east .deck", "y1")
+        - coordinate(tab, ".close-up .west .deck", "y1")
+      pebble = 2.0 * coordinate(tab, ".pebble:first-of-type", "ry")
+      expect (drop / pebble - F64(west.unit - east.unit)).abs() < 0.01
       expect tab.texts(css(".legend b")) == ["ann", "bo"]
       expect tab.has_text(css(".legend .west"), "1 {west.unit_name} was {west.unit} pebbles")
       expect tab.has_text(css(".legend .east"), "1 {east.unit_name} was {east.unit} pebbles")

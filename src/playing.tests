@@ -3,6 +3,7 @@ import test_tabs { css }
 import server/scenarios { TestClient, becomes_true, kill, start, wait }
 import ./account { joined, signed_in }
 import ./chat
+import ./finish { coordinate, joints }
 import ./lobby
 import ./lobby { begin }
 import ./main { play }
@@ -140,6 +141,13 @@ test "two builders play a round, and each sees only their own half" with test_ta
     expect guest.texts(css("text.figure")) == ["{east.bank}", "{east.bank - 3}"]
     expect host.count(css(".half.east")) == 0 and guest.count(css(".half.west")) == 0
     expect guest.is_disabled("Place span 2")
+
+    // A built rise of 2 and a planned fall of 1 are drawn in proportion, and in opposite
+    // directions.
+    host.click("Lower by 1")
+    drawn = joints(host, "west")
+    planned_fall = coordinate(host, ".planned .deck", "y2") - drawn[1]
+    expect planned_fall > 5.0 and (drawn[0] - drawn[1] - 2.0 * planned_fall).abs() < 0.01
   })
 }
 

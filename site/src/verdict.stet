@@ -9,3 +9,10 @@ pub table verdict(miss: Int) -> Str {
   8..=20 => "Bring a ladder"
   else   => "Two fine diving boards"
 }
+
+test verdict {
+  2  => "A bump in the road"
+  3  => "Mind the step"
+  8  => "Bring a ladder"
+  21 => "Two fine diving boards"
+}
