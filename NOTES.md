@@ -22,6 +22,7 @@ The deal:
 - The two units are different whole multiples of one hidden measure, the pebble.
 - The units, the banks, the landmarks and the number of spans never change during a game.
 - Every game is dealt with an exact meeting possible.
+- No builder can work out the conversion from their own bank alone.
 
 Playing:
 - Each round, each of us places one span, which rises or falls by whole units. Nobody places their partner's span, and a round is built only when both have placed.
@@ -34,7 +35,7 @@ Playing:
 - The host chooses from 3 to 8 spans, and builds from the west bank. A span rises or falls by at most 3 units.
 - A unit is from 3 to 9 pebbles, and its name says nothing about its size.
 - Heights are counted from the river. Each bank is a whole number of its builder's units high, and too high for the bridge to reach the water.
-- Builders may reason about the units from what they see and say. A very high or low number hints at the size of one's own unit, to someone who knows how games are dealt.
+- Builders may reason about the units from what they see and say. Someone who knows how games are dealt can guess their own unit's size from their bank about half the time, and can be sure of it from a very high one.
 - The banks are never level with each other, so building straight across always misses.
 - I can take my span back until my partner has placed theirs. They can see that I've placed it.
 - A survey is spent only when one builder suggests a landmark and the other agrees. A suggestion lapses when the round is built. There's at most one survey in a round, and a landmark is surveyed only once.

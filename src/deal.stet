@@ -70,21 +70,43 @@ pub fn Deal.meetings(self) -> List<u32> {
   found
 }
 
-// Deals backward from an exact meeting, with one bank above it and the other below.
 pub fn draw(spans: Spans) -> Deal {
+  claim result.spans == spans
+  claim result.west.height * result.west.unit != result.east.height * result.east.unit
+
+  loop {
+    dealt = draw_around_meeting(spans)
+    if not is_telltale(dealt.west, spans) and not is_telltale(dealt.east, spans) { return dealt }
+  }
+}
+
+// The very highest and lowest banks come from only one pair of units, so their builder could know
+// the conversion from the start. About one deal in twenty is near enough to them to be put back.
+fn is_telltale(bank: Bank, spans: Spans) -> Bool {
+  bank.height <= 4 * spans + 1
+    or bank.height * smallest_unit > lowest_meeting(spans) + meeting_spread
+}
+
+// A bank is at most two units a span from the meeting, which leaves room for a wrong guess.
+fn farthest_bank(spans: Spans) -> Int { 2 * spans }
+
+// The meeting's true height is drawn from the same range whatever the units are, so that a
+// builder's own bank says little about their partner's unit. hints.tests measures how little.
+fn lowest_meeting(spans: Spans) -> Int {
+  (farthest_bank(spans) + spans * steepest + 1) * largest_unit
+}
+
+const meeting_spread = 100
+
+// Deals backward from an exact meeting, with one bank above it and the other below.
+fn draw_around_meeting(spans: Spans) -> Deal {
   claim result.spans == spans
   claim result.west.height * result.west.unit != result.east.height * result.east.unit
 
   (west_unit, east_unit) = draw_units()
   (west_name, east_name) = draw_names()
-
-  // A bank is at most two units a span from the meeting, which leaves room for a wrong guess.
-  farthest = 2 * spans
-
-  // The meeting's true height is drawn from the same range whatever the units are. Otherwise a
-  // builder's own bank would hint at the size of their partner's unit.
-  lowest = (farthest + spans * steepest + 1) * largest_unit
-  multiple = between(lowest, lowest + 100).ceil_div(west_unit * east_unit)
+  (lowest, farthest) = (lowest_meeting(spans), farthest_bank(spans))
+  multiple = between(lowest, lowest + meeting_spread).ceil_div(west_unit * east_unit)
   (west_meeting, east_meeting) = (multiple * east_unit, multiple * west_unit)
   (up, down) = (between(2, farthest), -between(2, farthest))
   (west_offset, east_offset) = if between(0, 1) == 0 { (up, down) } else { (down, up) }
