@@ -1,6 +1,7 @@
 # Notes
 
 ## Open questions
+- **Should an exact meeting need a survey?** The brief doesn't say. Both banks are near the meeting and are counted from the river, so their two numbers are already a rough conversion. Builders who know how games are dealt, and tell each other their banks, meet in about half their games with no survey. We allow that.
 - **Is it messages *or* a survey in a round?** The brief says "or", but also that the builders talk freely. So messages are never rationed by round, and a survey costs neither a message nor a span.
 - **Are the two surveys shared?** We take it that a game has two in all, and that each one gives both builders a reading of the same landmark.
 - **May a span be level?** The brief says "raise or lower". We count a rise of 0 as whole units too.

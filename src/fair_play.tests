@@ -4,6 +4,9 @@ import ../share/sight { Sight }
 import ../share/terms { Landmark, Rise, Spans }
 import ./bridge { Bridge, agree }
 import ./deal
+import ./hints { many_deals }
+
+// ## Newcomers, who know only what the page tells them
 
 // The sizes of the two units that best fit the newest readings, or else the banks.
 fn guess_units(west: Sight, east: Sight) -> (Int, Int) {
@@ -28,17 +31,67 @@ fn choose_rises(west: Sight, east: Sight) -> (Rise, Rise) {
   (west_way.clamp(-3, 3), east_way.clamp(-3, 3))
 }
 
-// Out of 200 games, in which these landmarks are surveyed as soon as they're in sight.
-fn exact_meetings(spans: Spans, landmarks: [Landmark]) -> Int {
+// ## Veterans, who know how games are dealt
+
+// For each pair of banks, the two units in every deal that had them.
+type Experience = Map<(Int, Int), List<(Int, Int)>>
+
+fn study(spans: Spans) -> Experience {
+  var seen: Experience = Map()
+  for dealt in many_deals(spans, 300_000) {
+    banks = (dealt.west.height, dealt.east.height)
+    seen.get_or_insert(banks, []).push((dealt.west.unit, dealt.east.unit))
+  }
+
+  seen
+}
+
+// Whether each surveyed landmark has a true height that would give both of its readings.
+fn fits_readings(west: Sight, east: Sight, west_unit: Int, east_unit: Int) -> Bool {
+  for index, reading in west.readings {
+    (west_foot, east_foot) = (reading.height * west_unit, east.readings[index].height * east_unit)
+    if west_foot >= east_foot + east_unit or east_foot >= west_foot + west_unit { return false }
+  }
+
+  true
+}
+
+// Both head for the tips that would meet in the most deals like this one.
+fn head_for_likeliest(seen: Experience, west: Sight, east: Sight) -> (Rise, Rise) {
+  reach = 3 * (west.spans - west.half.rises.size)
+  var votes = Map<(Int, Int), Int>()
+  for (west_unit, east_unit) in seen.get((west.half.bank, east.half.bank)) else [] {
+    if not fits_readings(west, east, west_unit, east_unit) { continue }
+    for west_way in -reach..=reach {
+      pebbles = (west.half.tip() + west_way) * west_unit
+      east_way = pebbles / east_unit - east.half.tip()
+      if pebbles % east_unit == 0 and east_way.abs() <= reach {
+        votes.get_or_insert((west_way, east_way), 0) += 1
+      }
+    }
+  }
+
+  (west_way, east_way) = votes.keys().max_by(ways => votes.get(ways) else 0) else (0, 0)
+  (west_way.clamp(-3, 3), east_way.clamp(-3, 3))
+}
+
+// ## How they do
+
+// The percentage of 1,000 games, in which these landmarks are surveyed as soon as they're in sight.
+fn exact_meetings(
+  spans: Spans,
+  landmarks: [Landmark],
+  choose: fn(Sight, Sight) -> (Rise, Rise),
+) -> Int {
   var count = 0
-  for _ in 0..200 {
+  for _ in 0..1000 {
     var bridge = Bridge(deal.draw(spans))
     for round in 1..=spans {
       for landmark in landmarks {
         if bridge.sight(:west).prospect(landmark) is :open { agree(edit bridge, landmark) }
       }
 
-      (west_rise, east_rise) = choose_rises(bridge.sight(:west), bridge.sight(:east))
+      (west_rise, east_rise) = choose(bridge.sight(:west), bridge.sight(:east))
       bridge.place(:west, round, west_rise)
       bridge.place(:east, round, east_rise)
     }
@@ -46,11 +99,24 @@ fn exact_meetings(spans: Spans, landmarks: [Landmark]) -> Int {
     if bridge.reveal()?.miss == 0 { count += 1 }
   }
 
-  count
+  count / 10
 }
 
-test "careful builders usually meet, and need their surveys to do it" {
+test "careful newcomers usually meet, and need their surveys to do it" {
+  set_time_limit(2m)
   spans: Spans = each(3, 5, 8)
-  expect exact_meetings(spans, [:mill, :tower]) >= 130
-  expect exact_meetings(spans, []) <= 20
+  expect exact_meetings(spans, [:mill, :tower], choose_rises) >= 65
+  expect exact_meetings(spans, [], choose_rises) <= 10
+}
+
+// README.md gives these figures, so they're held from both sides.
+test "veterans meet in about half their games with no survey, and nine in ten with two" {
+  set_time_limit(2m)
+  spans: Spans = each(3, 5, 8)
+  seen = study(spans)
+  with_none = exact_meetings(spans, [], (west, east) => head_for_likeliest(seen, west, east))
+  with_two =
+    exact_meetings(spans, [:mill, :tower], (west, east) => head_for_likeliest(seen, west, east))
+  expect 40 <= with_none <= 64
+  expect 80 <= with_two <= 98
 }
