@@ -6,6 +6,9 @@ pub data Half { unit_name: UnitName, bank: Int, rises: List<Rise> }
 
 // The height of the bank, and then of the end of each span.
 pub fn Half.heights(self) -> List<Int> {
+  claim result.size == @rises.size + 1
+  claim every built, height in result { height == @bank + @rises[..built].sum(rise => Int(rise)) }
+
   var heights: List<Int> = [@bank], height = @bank
   for rise in @rises {
     height += rise

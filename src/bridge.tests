@@ -131,6 +131,16 @@ test "the truth is shown only after the last span" {
   expect shown.nearest_meeting == Measure { pebbles: 105, west: 21, east: 15 }
 }
 
+// The small deal's halves can meet at 35, 70 and 105 pebbles.
+test "the nearest meeting goes by both tips" {
+  // West ends at 95 and east at 63, and then west at 60 and east at 126.
+  expect built([(3, -2), (3, 0), (1, 0)]).reveal()?.nearest_meeting.pebbles == 70
+  expect built([(0, 3), (0, 3), (0, 1)]).reveal()?.nearest_meeting.pebbles == 105
+
+  // Here west is nearest to 35 and east to 105.
+  expect built([(-3, 3), (-2, 1), (0, 0)]).reveal()?.nearest_meeting.pebbles == 70
+}
+
 // The proof in secrecy.stet would say nothing if no two bridges could differ only in secrets.
 test "games with other units, and another east half, look the same from the west" {
   var first = built([(1, 3)])

@@ -56,8 +56,23 @@ pub fn Deal.reading(self, side: Side, landmark: Landmark) -> Int {
   @true_height(landmark) / @bank(side).unit
 }
 
+// Whether halves that end at these heights, each in its own unit, can be built and would meet.
+pub spec fn Deal.can_meet_at(self, west_tip: Int, east_tip: Int) -> Bool {
+  west_tip * @west.unit == east_tip * @east.unit
+    and (west_tip - @west.height).abs() <= @spans * steepest
+    and (east_tip - @east.height).abs() <= @spans * steepest
+}
+
 // The true height of every exact meeting that both builders can reach, lowest first.
 pub fn Deal.meetings(self) -> List<u32> {
+  claim every pebbles in result {
+    pebbles % @west.unit == 0 and @can_meet_at(pebbles / @west.unit, pebbles / @east.unit)
+  }
+
+  claim every west_tip: Int, east_tip: Int {
+    if @can_meet_at(west_tip, east_tip) { any pebbles in result { pebbles == west_tip * @west.unit } }
+  }
+
   reach = @spans * steepest
   var found = List<u32>()
   for west_tip in @west.height - reach..=@west.height + reach {

@@ -2,6 +2,13 @@
 part of bridge
 
 pub fn Bridge.sight(self, side: Side) -> Sight {
+  // The half is this builder's own bank, and the spans that they built, in order.
+  claim result.side == side and result.spans == @deal.spans
+  claim result.half.bank == @deal.bank(side).height and result.half.rises.size == @rounds.size
+  claim every i, built in @rounds {
+    result.half.rises[i] == if side is :west { built.west } else { built.east }
+  }
+
   // Each survey gives this builder a reading of its landmark in their own unit, rounded down.
   spec unit = @deal.bank(side).unit
   claim result.readings.size == @surveys.size
@@ -42,6 +49,31 @@ pub fn Bridge.reveal(self) -> Reveal? {
       and shown.east == TrueHalf { half: @sight(:east).half, unit: @deal.east.unit }
   }
 
+  // The nearest meeting is one that they could have built, and no other is nearer to both tips.
+  claim if result is some(shown) {
+    @deal.can_meet_at(shown.nearest_meeting.west, shown.nearest_meeting.east)
+      and shown.nearest_meeting.pebbles == shown.nearest_meeting.west * @deal.west.unit
+  }
+
+  claim if result is some(shown) {
+    every west_tip: Int, east_tip: Int {
+      if @deal.can_meet_at(west_tip, east_tip) {
+        farther_tip(shown, shown.nearest_meeting.pebbles)
+          <= farther_tip(shown, west_tip * @deal.west.unit)
+      }
+    }
+  }
+
+  // Each survey is shown with its landmark's true height, and the readings that they were given.
+  claim if result is some(shown) {
+    shown.surveys.size == @surveys.size and every i, survey in shown.surveys {
+      survey.landmark == @surveys[i].landmark
+        and survey.measure.pebbles == @deal.true_height(survey.landmark)
+        and survey.measure.west == @sight(:west).readings[i].height
+        and survey.measure.east == @sight(:east).readings[i].height
+    }
+  }
+
   if not @is_finished() { return none }
   Reveal {
     west: TrueHalf { half: @half(:west), unit: @deal.west.unit },
@@ -55,14 +87,19 @@ pub fn Bridge.reveal(self) -> Reveal? {
   }
 }
 
+// How far a true height is from whichever tip is farther from it.
+spec fn farther_tip(shown: Reveal, pebbles: Int) -> Int {
+  max((pebbles - shown.west.tip()).abs(), (pebbles - shown.east.tip()).abs())
+}
+
 fn Bridge.measure(self, pebbles: Int) -> Measure {
   Measure { pebbles, west: pebbles / @deal.west.unit, east: pebbles / @deal.east.unit }
 }
 
 fn Bridge.nearest_meeting(self) -> Int {
+  prove @deal.can_meet_at(@deal.west.meeting, @deal.east.meeting)  // so there's at least one
   both_tips = @tip(:west) * @deal.west.unit + @tip(:east) * @deal.east.unit
-  @deal.meetings().min_by(height => (2 * Int(height) - both_tips).abs())
-    else panic("every deal has a meeting")
+  @deal.meetings().min_by(height => (2 * Int(height) - both_tips).abs()) else never
 }
 
 // This lists all that a builder is meant to know of an unfinished bridge, for secrecy.stet. It
