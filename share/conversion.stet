@@ -12,6 +12,10 @@ pub data Range { low: Int, high: Int }
 // What `count` of my partner's units could come to in mine. Both readings were rounded down, so
 // each stands for anything up to the next whole number.
 pub fn Pair.convert(self, count: Noted) -> Range {
+  // It's no wider than the readings call for, to the nearest hundredth.
+  claim (result.low + 1) * (@theirs + 1) > 100 * count * @mine
+  claim (result.high - 1) * @theirs < 100 * count * (@mine + 1)
+
   Range {
     low: 100 * count * @mine / (@theirs + 1),
     high: (100 * count * (@mine + 1)).ceil_div(@theirs),
@@ -20,6 +24,13 @@ pub fn Pair.convert(self, count: Noted) -> Range {
 
 // The part that every pair agrees on. It's none with no pairs, or if they contradict each other.
 pub fn convert(pairs: [Pair], count: Noted) -> Range? {
+  // Another survey never widens the range.
+  claim if result is some(range) {
+    every pair in pairs {
+      pair.convert(count).low <= range.low and range.high <= pair.convert(count).high
+    }
+  }
+
   ranges = pairs.map(pair => pair.convert(count))
   low = try ranges.map(range => range.low).max()
   high = try ranges.map(range => range.high).min()
@@ -43,6 +54,33 @@ pub proof fn range_has_the_truth(
 
   is_below(range.low, 100 * count, pair.mine, pair.theirs + 1, my_unit, their_unit)
   is_above(range.high, 100 * count, pair.mine + 1, pair.theirs, my_unit, their_unit)
+}
+
+// The same goes for any number of surveys, so right readings are never said to contradict each
+// other. `heights` has each landmark's true height.
+pub proof fn shared_range_has_the_truth(
+  pairs: [Pair],
+  count: Noted,
+  heights: [Int],
+  my_unit: Int,
+  their_unit: Int,
+) {
+  require my_unit >= 1 and their_unit >= 1 and pairs.size == heights.size and pairs.size >= 1
+  require every i, pair in pairs {
+    pair.mine * my_unit <= heights[i] < (pair.mine + 1) * my_unit
+      and pair.theirs * their_unit <= heights[i] < (pair.theirs + 1) * their_unit
+  }
+
+  claim convert(pairs, count) is some(range)
+    and range.low * my_unit < 100 * count * their_unit < range.high * my_unit
+
+  prove every i, pair in pairs {
+    pair.convert(count).low * my_unit
+      < 100 * count * their_unit
+      < pair.convert(count).high * my_unit
+  } by {
+    range_has_the_truth(pair, count, heights[i], my_unit, their_unit)
+  }
 }
 
 proof fn is_below(low: Int, count: Int, mine: Int, theirs: Int, my_unit: Int, their_unit: Int) {
