@@ -112,7 +112,7 @@ fn set_up_users(name: Str) -> Customer {
 
 // Makes each call once, since two_worlds can't make up all of their arguments. It returns the id of
 // a game in which both have placed one span.
-fn try_everything(host: TestClient, guest: TestClient) -> Text {
+pub fn try_everything(host: TestClient, guest: TestClient) -> Text {
   guest.send(Server.lobby.cancel(guest.send(Server.lobby.host(3))))
   finished_id = begin(guest, host)
   for _ in 0..3 { play_round(guest, host, finished_id, 0, 0) }
