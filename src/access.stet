@@ -17,14 +17,26 @@ pub check Seat { pub readonly id: Text, pub readonly game: Game, pub readonly si
 // A stranger gets the same answer as for a game that doesn't exist.
 pub fn seat(db: State, user: User, id: Str) -> Seat {
   claim succeeds == (db.games.row(id) is some(game) and game.side_of(user.id) is not none)
+  claim if succeeds { result.id == id and result.is_held_by(user.id, db) }
 
   find_seat(db, user.id, id) else fail calls.not_found("You have no such game.")
 }
 
 // The user's seats in all of their games, newest first.
 pub fn seats(db: State, user: User) -> List<Seat> {
+  claim every found in result { found.is_held_by(user.id, db) }
+  claim every id: Text {
+    if db.games.row(id)?.side_of(user.id) is not none {
+      any found in result { found.id == id }
+    }
+  }
+
   ids = db.games.all_with_key(it => it.builder, user.id).keys()
   ids.reversed().filter_map(id => find_seat(db, user.id, id))
+}
+
+pub spec fn Seat.is_held_by(self, user_id: Str, db: State) -> Bool {
+  db.games.row(@id) == @game and @game.side_of(user_id) == @side
 }
 
 fn find_seat(db: State, user_id: Str, id: Str) -> Seat? {

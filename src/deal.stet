@@ -70,7 +70,9 @@ pub fn Deal.meetings(self) -> List<u32> {
   }
 
   claim every west_tip: Int, east_tip: Int {
-    if @can_meet_at(west_tip, east_tip) { any pebbles in result { pebbles == west_tip * @west.unit } }
+    if @can_meet_at(west_tip, east_tip) {
+      any pebbles in result { pebbles == west_tip * @west.unit }
+    }
   }
 
   reach = @spans * steepest

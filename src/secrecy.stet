@@ -1,39 +1,161 @@
-// Proves that a game's screen gives away none of its secrets before the finish. Nothing calls this
-// code. main.stet imports it so that it's proved.
+// Proves that the game's routes give away none of its secrets before the finish. Each proof calls
+// one route twice, with two different bridges in one game's place. Add a proof for each new route.
+// Nothing calls this code. main.stet imports it so that it's proved.
 import server/backend { User }
 import server/private_rows { Private }
+import ../share/conversion { Noted }
+import ../share/terms { Landmark, Rise }
 import ./bridge { Bridge }
+import ./chat
+import ./chat { MessageText }
+import ./lobby
+import ./notebook
 import ./playing
-import ./playing { Board }
 import ./state { State }
 
-// Swapping one game's bridge for another makes no difference to any board that the user asks for,
-// or to its refusal. For a stranger to that game, the two may be any bridges at all. For one of its
-// builders, they may be any that agree on what the builder is meant to know.
-pub fn secrets_change_no_board(
-  edit db: State,
-  user: User,
-  asked_id: Text,
-  id: Text,
-  first: Bridge,
-  second: Bridge,
-) -> ProofOnly<Bool> fails nothing {
-  claim result
+// Who is calling, all that's saved, and two bridges that the game with this id might have.
+pub data Worlds { user: User, db: State, id: Text, first: Bridge, second: Bridge }
 
-  if db.games.get(id)?.side_of(user.id) is some(side)
-      and not first.differs_only_in_secrets(second, side) {
-    return proof_only(true)
-  }
+// For a stranger to that game, the two may be any bridges at all. For one of its builders, they may
+// be any that agree on what the builder is meant to know.
+fn Worlds.should_look_alike(self) -> Bool {
+  side = @db.games.get(@id)?.side_of(@user.id) else return true
+  @first.differs_only_in_secrets(@second, side)
+}
 
-  db.bridges.put(id, Private(id, first))
-  before = outcome(() => playing.board(user, db, asked_id))
-  db.bridges.put(id, Private(id, second))
-  after = outcome(() => playing.board(user, db, asked_id))
-  proof_only(identical(before, after))
+fn Worlds.having(self, bridge: Bridge) -> State {
+  var db = copy @db
+  db.bridges.put(@id, Private(@id, bridge))
+  db
 }
 
 type Outcome<T, E> = replied(T) | refused(E)
 
-fn outcome<T, E>(ask: fn() -> T fails E) -> Outcome<T, E> {
-  :replied(ask() catch refusal { return :refused(refusal) })
+// ## Queries
+
+// Whether a query gets the same answer in both worlds, or the same refusal.
+fn Worlds.answer_alike<T, E>(self, ask: fn(State) -> T fails E) -> ProofOnly<Bool> {
+  if not @should_look_alike() { return proof_only(true) }
+  one = answer(@having(@first), ask)
+  other = answer(@having(@second), ask)
+  proof_only(identical(one, other))
+}
+
+fn answer<T, E>(db: State, ask: fn(State) -> T fails E) -> Outcome<T, E> {
+  :replied(ask(db) catch refusal { return :refused(refusal) })
+}
+
+pub fn board_is_blind(worlds: Worlds, id: Text) -> ProofOnly<Bool> fails nothing {
+  claim result
+
+  worlds.answer_alike(db => playing.board(worlds.user, db, id))
+}
+
+pub fn games_is_blind(worlds: Worlds) -> ProofOnly<Bool> fails nothing {
+  claim result
+
+  worlds.answer_alike(db => lobby.games(worlds.user, db))
+}
+
+pub fn invitation_is_blind(worlds: Worlds, code: Text) -> ProofOnly<Bool> fails nothing {
+  claim result
+
+  worlds.answer_alike(db => lobby.invitation(worlds.user, db, code))
+}
+
+pub fn messages_is_blind(worlds: Worlds, id: Text) -> ProofOnly<Bool> fails nothing {
+  claim result
+
+  worlds.answer_alike(db => chat.messages(worlds.user, db, id))
+}
+
+pub fn notes_is_blind(worlds: Worlds, id: Text) -> ProofOnly<Bool> fails nothing {
+  claim result
+
+  worlds.answer_alike(db => notebook.notes(worlds.user, db, id))
+}
+
+// ## Mutations
+
+// Whether a mutation gets the same reply in both worlds, and copies nothing that differs between
+// them into another table.
+fn Worlds.change_alike<T, E>(self, change: fn(edit State) -> T fails E) -> ProofOnly<Bool> {
+  if not @should_look_alike() { return proof_only(true) }
+  (one_reply, one) = changed(@having(@first), change)
+  (other_reply, other) = changed(@having(@second), change)
+  proof_only(
+    identical(one_reply, other_reply) and identical(one, State { ..other, bridges: one.bridges })
+  )
+}
+
+fn changed<T, E>(take db: State, change: fn(edit State) -> T fails E) -> (Outcome<T, E>, State) {
+  reply = change(edit db) catch refusal { return (:refused(refusal), db) }
+  (:replied(reply), db)
+}
+
+pub fn place_is_blind(worlds: Worlds, id: Text, round: Int, rise: Rise) -> ProofOnly<Bool>
+    fails nothing {
+  claim result
+
+  worlds.change_alike((edit db) => playing.place(worlds.user, edit db, id, round, rise))
+}
+
+pub fn take_back_is_blind(worlds: Worlds, id: Text, round: Int) -> ProofOnly<Bool> fails nothing {
+  claim result
+
+  worlds.change_alike((edit db) => playing.take_back(worlds.user, edit db, id, round))
+}
+
+pub fn survey_is_blind(worlds: Worlds, id: Text, round: Int, landmark: Landmark) -> ProofOnly<Bool>
+    fails nothing {
+  claim result
+
+  alike =
+    worlds.change_alike((edit db) => playing.survey(worlds.user, edit db, id, round, landmark))
+  prove alike by { cases id == worlds.id }
+  alike
+}
+
+pub fn withdraw_suggestion_is_blind(worlds: Worlds, id: Text, round: Int) -> ProofOnly<Bool>
+    fails nothing {
+  claim result
+
+  worlds.change_alike((edit db) => playing.withdraw_suggestion(worlds.user, edit db, id, round))
+}
+
+pub fn abandon_is_blind(worlds: Worlds, id: Text) -> ProofOnly<Bool> fails nothing {
+  claim result
+
+  alike = worlds.change_alike((edit db) => playing.abandon(worlds.user, edit db, id))
+  prove alike by { cases id == worlds.id }
+  alike
+}
+
+pub fn cancel_is_blind(worlds: Worlds, id: Text) -> ProofOnly<Bool> fails nothing {
+  claim result
+
+  worlds.change_alike((edit db) => lobby.cancel(worlds.user, edit db, id))
+}
+
+pub fn join_is_blind(worlds: Worlds, code: Text) -> ProofOnly<Bool> fails nothing {
+  claim result
+
+  worlds.change_alike((edit db) => lobby.join(worlds.user, edit db, code))
+}
+
+pub fn send_is_blind(worlds: Worlds, id: Text, text: MessageText) -> ProofOnly<Bool> fails nothing {
+  claim result
+
+  worlds.change_alike((edit db) => chat.send(worlds.user, edit db, id, text))
+}
+
+pub fn write_is_blind(
+  worlds: Worlds,
+  landmark: Landmark,
+  id: Text,
+  heard: Noted?,
+) -> ProofOnly<Bool> fails nothing {
+  claim result
+
+  worlds.change_alike((edit db) => notebook.write(worlds.user, edit db, landmark, id, heard))
 }
