@@ -9,7 +9,7 @@ import ../share/reveal { Reveal }
 import ../share/sight { Sight }
 import ../share/terms { Side }
 import ./bridge { Bridge }
-import ./state { Game, State }
+import ./state { Game, Message, State }
 
 // A builder's place in a game. Only this module can make one, so no export can skip the check.
 pub check Seat { pub readonly id: Text, pub readonly game: Game, pub readonly side: Side }
@@ -73,20 +73,31 @@ pub fn own<T: Copy + Owned>(user: User, row: Private<T>) -> T? {
   copy try row.read(private_rows.read_as(user.id))
 }
 
-// ## The bridge
+// ## A game's own rows
 
-// Looks inside a row that belongs to this seat's game. It panics for any other.
-pub fn Seat.open<T: Copy + Owned>(self, row: Private<T>) -> T {
+// Looks inside a row that belongs to this seat's game. It panics for any other. It's private,
+// since a bridge has both builders' secrets in it.
+fn Seat.open<T: Copy + Owned>(self, row: Private<T>) -> T {
   claim row.owner == @id
 
   copy (row.read(private_rows.read_as(@id)) else panic("that row is another game's"))
+}
+
+pub fn Seat.message(self, row: Private<Message>) -> Message {
+  claim row.owner == @id
+
+  @open(row)
 }
 
 fn Seat.bridge(self, db: State) -> Bridge {
   @open(db.bridges.get(@id) else panic("a game is saved with its bridge"))
 }
 
-pub fn Seat.sight(self, db: State) -> Sight { @bridge(db).sight(@side) }
+pub fn Seat.sight(self, db: State) -> Sight {
+  claim result.side == @side
+
+  @bridge(db).sight(@side)
+}
 
 pub fn Seat.reveal(self, db: State) -> Reveal? { @bridge(db).reveal() }
 

@@ -18,7 +18,7 @@ const most_messages = 1_000
 export query messages(user: User, db: State, id: Text) -> List<Message> {
   seat = access.seat(db, user, id)
   db.messages.all().under(id).map(row => {
-    saved = seat.open(row.value())
+    saved = seat.message(row.value())
     Message { number: row.key().1, side: saved.side, round: saved.round, text: saved.text }
   })
 }

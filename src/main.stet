@@ -13,6 +13,7 @@ import server/http
 import server/private_rows
 import server/saved_state
 import ./access
+import ./bridge
 import ./people
 import ./routes
 import ./secrecy
@@ -20,6 +21,11 @@ import ./state { database }
 
 // A private row is opened only for its owner, for a builder in its game, or by the store's rules.
 claim never uses private_rows.read_as except [access.own, access.Seat.open, state.State.rules]
+
+// A route is lent the bridge while it makes a move. Even so, it can only look at one from its
+// caller's seat, so it can't ask for the partner's side, or finish a copy to see the truth.
+claim never uses bridge.Bridge.sight except [access.Seat.sight, bridge.Bridge.survey]
+claim never uses bridge.Bridge.reveal except [access.Seat.reveal]
 
 fn main() {
   system.private_file_modes()  // so that this machine's other users can't read what it saves
