@@ -101,6 +101,7 @@ pub fn Bridge.place(edit self, side: Side, round: Int, rise: Rise) {
 
 pub fn Bridge.take_back(edit self, side: Side, round: Int) {
   claim @follows(old self, side)
+  claim succeeds == (not old @is_finished() and round == old @round())
   claim if succeeds { not @has_placed(side) }
 
   if 1 <= round < @round() {

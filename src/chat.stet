@@ -16,6 +16,8 @@ const most_messages = 1_000
 
 // Gives the oldest first.
 export query messages(user: User, db: State, id: Text) -> List<Message> {
+  claim succeeds == (db.games.row(id)?.side_of(user.id) is not none)
+
   seat = access.seat(db, user, id)
   db.messages.all().under(id).map(row => {
     saved = seat.message(row.value())

@@ -15,6 +15,7 @@ import server/saved_state
 import ./access
 import ./bridge
 import ./people
+import ./promises
 import ./routes
 import ./secrecy
 import ./state { database }

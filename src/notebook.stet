@@ -10,6 +10,13 @@ import ./state { State }
 pub data Note { landmark: Landmark, heard: Noted }
 
 export query notes(user: User, db: State, id: Text) -> List<Note> {
+  // Each note is the caller's own, from this game.
+  claim if succeeds {
+    every note in result {
+      db.notes.row((user.id, id, note.landmark.name)) == Private(user.id, note.heard)
+    }
+  }
+
   seat = access.seat(db, user, id)
   Landmark.all.filter_map(landmark => {
     row = try db.notes.get((user.id, seat.id, landmark.name))

@@ -9,6 +9,17 @@ pub fn Bridge.survey(edit self, side: Side, round: Int, landmark: Landmark) {
     @surveys.size == old @surveys.size + if is_agreed { 1 } else { 0 }
   }
 
+  claim if succeeds and is_agreed { @surveys.last() == Survey { landmark, round } }
+  claim if fails { identical(self, old self) }
+  claim @rounds == old @rounds and @placed == old @placed
+
+  // The code asks `prospect`, as the page does, so this says the same without it.
+  claim succeeds
+    == (round == @rounds.size + 1
+      and landmark.first_round(@deal.spans) <= round <= @deal.spans
+      and old @surveys.size < 2
+      and every taken in old @surveys { taken.landmark != landmark and taken.round != round })
+
   @check_round(round)
   check_open(@sight(side).prospect(landmark))
   if @suggestion == Suggestion { side: side.other(), landmark } {
