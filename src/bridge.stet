@@ -116,7 +116,7 @@ pub fn Bridge.take_back(edit self, side: Side, round: Int) {
 pub fn Bridge.follows(self, earlier: Bridge, mover: Side) -> Bool {
   // The moves and the store's rule both rely on this, so these say what it must never allow.
   claim if result {
-    @deal == earlier.deal and @rounds.size >= earlier.rounds.size
+    @deal == earlier.deal and earlier.rounds.size <= @rounds.size <= earlier.rounds.size + 1
   }
 
   claim if result {
@@ -131,6 +131,21 @@ pub fn Bridge.follows(self, earlier: Bridge, mover: Side) -> Bool {
     earlier.placed
       == Placed { side: mover.other(), rise: @rounds[@rounds.size - 1].rise(mover.other()) }
   }
+
+  // Until the round is built, nobody places, changes or takes back their partner's span.
+  claim if result and @rounds.size == earlier.rounds.size {
+    @placed == earlier.placed
+      or (@placed?.side != mover.other() and earlier.placed?.side != mover.other())
+  }
+
+  // Nobody spends a survey that their partner didn't ask for, or asks in their partner's name.
+  claim if result and @surveys.size > earlier.surveys.size {
+    @surveys.size == earlier.surveys.size + 1
+      and earlier.suggestion
+        == Suggestion { side: mover.other(), landmark: @surveys[@surveys.size - 1].landmark }
+  }
+
+  claim if result and @suggestion?.side == mover.other() { @suggestion == earlier.suggestion }
 
   if earlier.is_finished() { return self == earlier }
   @deal == earlier.deal and @spans_follow(earlier, mover) and @surveys_follow(earlier, mover)

@@ -114,11 +114,21 @@ pub State is saved_state.Stored {
     kept_bridges = tx.keeps_rule("a bridge changes only by one builder's legal move", is_fair_move)
     proved require kept_bridges
 
+    // The page shows no reveal for an abandoned game, so a sore loser could hide the miss.
+    finish_stands = games.all_changes(before.games, (id, _, new_game) => {
+      new_game?.abandoned_by is none or opened(bridges.get(id), id)?.is_finished() != true
+    })
+
+    kept_finish = tx.keeps_rule("a finished game isn't abandoned", finish_stands)
+    proved require kept_finish
+
     is_own_message = messages.all_changes(before.messages, ((id, _), old_row, new_row) => {
       old_row is none
         and opened(new_row, id) is some(message)
         and games.get(id) is some(game)
         and game.side_of(tx.user_id) == message.side
+        and game.guest_id is not none
+        and game.abandoned_by is none
     })
 
     kept_messages = tx.keeps_rule("a message is its writer's own, and stays", is_own_message)
@@ -135,12 +145,20 @@ pub State is saved_state.Stored {
 
 // A game is none before it's hosted, and after it's canceled.
 fn State.may_change_game(self, user_id: Str, old_game: Game?, new_game: Game?) -> Bool {
+  // Nobody loses their seat in a game that has begun, and a stranger can't touch that game at all.
+  claim if result and old_game is some(was) and was.guest_id is some(guest_id) {
+    (user_id == was.host_id or user_id == guest_id)
+      and new_game is some(now)
+      and now.host_id == was.host_id
+      and now.guest_id == was.guest_id
+  }
+
   match (old_game, new_game) {
     (none, none) => true
     (none, some(hosted)) => hosted.host_id == user_id and @may_seat_guest(hosted)
     (some(canceled), none) => canceled.host_id == user_id and canceled.guest_id is none
-    (some(was), some(now)) => now.host_id == was.host_id
-      and now.spans == was.spans
+    (some(was), some(now)) => now
+        == Game { ..was, guest_id: now.guest_id, abandoned_by: now.abandoned_by }
       and now.guest_id == (was.guest_id else user_id)
       and now.side_of(user_id) is some(side)
       and was.abandoned_by is none

@@ -7,17 +7,21 @@ fn anns_game(guest_id: Text? = none, code: Str = "A") -> Game {
   Game { host_id: "ann", guest_id, spans: 3, invitation_code: code, hosted_at: Moment.epoch() }
 }
 
-fn message_from(side: Side) -> Private<Message> {
-  Private("full", Message { side, round: 1, text: "Hi" })
+fn message_from(side: Side, id: Str = "full") -> Private<Message> {
+  Private(id, Message { side, round: 1, text: "Hi" })
 }
 
 // Returns whether the rules let `user_id` make this edit, starting from a State in which Ann has
-// hosted the game "open", which has a free seat, and "full", which she plays with Bo.
+// hosted the game "open", which has a free seat, and "full", which she plays with Bo. They've
+// also finished the game "done", and she has abandoned "left".
 fn is_allowed(user_id: Str, role: Int = 0, make_edit: fn(edit State)) -> Bool {
   var before = State {}
   before.games.insert("open", anns_game(none, "A"))
   before.games.insert("full", anns_game("bo", "B"))
-  for id in ["open", "full"] { before.bridges.insert(id, Private(id, built([]))) }
+  before.games.insert("done", anns_game("bo", "D"))
+  before.games.insert("left", Game { ..anns_game("bo", "L"), abandoned_by: :west })
+  for id in ["open", "full", "left"] { before.bridges.insert(id, Private(id, built([]))) }
+  before.bridges.insert("done", Private("done", built([(0, 0), (0, 0), (0, 0)])))
   before.messages.insert(("full", 0), message_from(:west))
   var after = copy before, tx = saved_state.fake_tx(user_id, Moment.epoch(), role)
   make_edit(edit after)
@@ -51,6 +55,20 @@ test "people take only free seats, and keep them" {
   expect not is_allowed("ann", current => current.games.put("full", anns_game(none, "B")))
   longer = Game { ..anns_game("bo", "B"), spans: 4 }
   expect not is_allowed("ann", current => current.games.put("full", longer))
+}
+
+test "nobody takes the host's seat, or changes a game's invitation or its past" {
+  changed = each(Game { ..anns_game("cy", "A"), host_id: "di" }, anns_game("cy", "C"), Game {
+    ..anns_game("cy", "A"),
+    rematch_of: "done",
+  })
+
+  expect not is_allowed("cy", current => current.games.put("open", changed))
+}
+
+test "a finished game isn't abandoned" {
+  abandoned = Game { ..anns_game("bo", "D"), abandoned_by: :west }
+  expect not is_allowed("ann", current => current.games.put("done", abandoned))
 }
 
 test "a builder abandons a game only in their own name, and then nobody moves" {
@@ -101,6 +119,12 @@ test "a message is its writer's own, and stays" {
   )
   expect not is_allowed("bo", current => current.messages.put(("full", 0), message_from(:east)))
   expect not is_allowed("ann", current => current.messages.remove(("full", 0)))
+}
+
+test "a message needs a partner, and a game that hasn't been abandoned" {
+  id = each("open", "full", "done", "left")
+  expect is_allowed("ann", current => current.messages.put((id, 1), message_from(:west, id: id)))
+    == (id == "full" or id == "done")
 }
 
 test "only its owner writes in a notebook" {
