@@ -164,6 +164,8 @@ fn draw_names() -> (UnitName, UnitName) {
 
 // The taller a landmark is, the less that rounding down blurs the conversion.
 fn draw_skyline() -> Skyline {
+  claim result.willow < result.mill < result.tower < result.crag
+
   Skyline {
     willow: between(25, 50),
     mill: between(60, 110),
