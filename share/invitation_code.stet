@@ -25,3 +25,10 @@ test plain {
   "https://app.example/join/K7QM-2X9D" => "K7QM2X9D"
   ""                                   => ""
 }
+
+// A code is all that keeps a stranger out of the free seat.
+test "each of a code's eight places can have any of 32 characters" {
+  codes = List.filled_by(2_000, _ => plain(draw()))
+  expect Set.of(codes).size == codes.size and codes.all(code => code.size == 8)
+  for place in 0..8 { expect Set.of(codes.map(code => code[place])).size == 32 }
+}

@@ -1,6 +1,6 @@
 import tasks
 import test_tabs { css, open_tab }
-import server/scenarios { TestClient, anonymous, becomes_true, kill, start, wait }
+import server/scenarios { TestClient, anonymous, becomes_true, kill, move_clock, start, wait }
 import ./account { join_by_form, joined }
 import ./finish { finish, saved_deal }
 import ./main { play }
@@ -120,6 +120,54 @@ test "a host can have ten invitations open, however many games have begun" {
   })
 }
 
+test "a canceled or accepted invitation makes room for another, and a rematch needs none" {
+  play(() => {
+    (ann, bo) = (joined("ann"), joined("bo"))
+    finished_id = begin(ann, bo)
+    for _ in 0..3 { play_round(ann, bo, finished_id, 0, 0) }
+    ids = List.filled_by(10, _ => ann.send(Server.lobby.host(3)))
+    _ = ann.send(Server.lobby.rematch(finished_id, 3))
+    ann.send(Server.lobby.cancel(ids[0]))
+    _ = bo.send(Server.lobby.join(code_of(ann, ids[1])))
+    for _ in 0..2 { _ = ann.send(Server.lobby.host(3)) }
+    expect ann.send(Server.lobby.host(3)) fails e and e.message.contains("Cancel one")
+  })
+}
+
+test "a game that's canceled as someone joins is either gone or begun" {
+  play(() => {
+    simulate(only: [], () => {
+      (ann, bo) = (joined("ann"), joined("bo"))
+      id = ann.send(Server.lobby.host(3))
+      code = code_of(ann, id)
+      replies = tasks.map_index(2, i => match i {
+        0 => ann.post_call(Server.lobby.cancel(id))
+        else => bo.post_call(Server.lobby.join(code))
+      })
+
+      (anns, bos) = (ann.send(Server.lobby.games()), bo.send(Server.lobby.games()))
+      if replies[0].status() == 200 {
+        expect replies[1].contains("No game has that code") and anns.is_empty() and bos.is_empty()
+      } else {
+        expect replies[0].contains("has begun") and replies[1].status() == 200
+        expect (anns + bos).map(game => game.stage) == [:own_move(1), :own_move(1)]
+      }
+    })
+  })
+}
+
+test "an invitation still works after a year, and a restart" {
+  play(() => {
+    ann = joined("ann")
+    id = ann.send(Server.lobby.host(3))
+    code = code_of(ann, id)
+    kill()
+    move_clock(365 * 24h)
+    start([])
+    expect joined("bo").send(Server.lobby.join(code)) == id
+  })
+}
+
 test "a game is dealt once, even if the call is sent again after the server is killed" {
   play(() => {
     ann = joined("ann")
@@ -147,6 +195,27 @@ test "after the finish, either builder hosts the next game for both" with test_t
     wait(5s)
     anns_tab.click("Go to the next game")
     expect anns_tab.address() == bos_tab.address() and anns_tab.count(css(".half.east")) == 1
+  })
+}
+
+test "a rematch is dealt afresh, since both builders know the last deal" {
+  play(() => {
+    (ann, bo) = (joined("ann"), joined("bo"))
+    id = begin(ann, bo)
+    for _ in 0..3 { play_round(ann, bo, id, 0, 0) }
+    next_id = ann.send(Server.lobby.rematch(id, 3))
+    (last, next) = (saved_deal(id), saved_deal(next_id))
+    expect (next.west, next.east) != (last.west, last.east) and next.skyline != last.skyline
+    expect bo.send(Server.playing.board(next_id)).reveal is none
+  })
+}
+
+test "an abandoned game has no rematch, so nobody is seated with someone they've left" {
+  play(() => {
+    (ann, bo) = (joined("ann"), joined("bo"))
+    id = begin(ann, bo)
+    bo.send(Server.playing.abandon(id))
+    expect ann.send(Server.lobby.rematch(id, 3)) fails e and e.message.contains("Finish this")
   })
 }
 

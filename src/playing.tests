@@ -101,6 +101,31 @@ test "a span that's taken back as the partner places is either built or gone" {
   })
 }
 
+test "a game that's abandoned as its last span is placed is either finished or still secret" {
+  play(() => {
+    simulate(only: [], () => {
+      (ann, bo) = (joined("ann"), joined("bo"))
+      id = begin(ann, bo)
+      for _ in 0..2 { play_round(ann, bo, id, 0, 0) }
+      ann.send(Server.playing.place(id, 3, 0))
+      replies = tasks.map_index(2, i => match i {
+        0 => ann.post_call(Server.playing.abandon(id))
+        else => bo.post_call(Server.playing.place(id, 3, 0))
+      })
+
+      board = bo.send(Server.playing.board(id))
+      if replies[0].status() == 200 {
+        expect replies[1].contains("abandoned")
+          and board.abandoned_by == :west
+          and board.reveal is none
+      } else {
+        expect replies[0].contains("already finished") and replies[1].status() == 200
+        expect board.abandoned_by is none and board.reveal is not none
+      }
+    })
+  })
+}
+
 test "both builders get the same truth, after the last span and not before" {
   play(() => {
     (ann, bo) = (joined("ann"), joined("bo"))
