@@ -51,6 +51,17 @@ pub fn joints(tab: BrowserTab, side: Str) -> List<F64> {
   found
 }
 
+// Each numbered line has to be where its height would be drawn, given where `height` is.
+pub fn expect_true_levels(tab: BrowserTab, height: Int, y: F64, per_unit: F64) {
+  labels = tab.texts(css(".level-label"))
+  expect labels.size >= 3
+  for index, label in labels {
+    level = label.to_int() else panic("it isn't a number")
+    line_y = coordinate(tab, ".level:nth-of-type({index + 1})", "y1")
+    expect ((y - line_y) / per_unit - F64(level - height)).abs() < 0.01
+  }
+}
+
 test "both builders are shown the miss, and what had been secret" {
   play(() => {
     (ann, bo) = (joined("ann"), joined("bo"))
@@ -117,6 +128,18 @@ test "both halves are drawn at one true scale" {
     for index, y in drawn {
       expect ((drawn[0] - y) / per_pebble - F64(true_heights[index] - true_heights[0])).abs() < 0.01
     }
+
+    expect_true_levels(tab, true_heights[0], drawn[0], per_pebble)
+    expect tab.texts(css("text.figure")) == ["{true_heights[0]}", "{true_heights[4]}"]
+
+    // Both tips are in the middle, and the miss is marked from one to the other.
+    expect true_heights[3] != true_heights[7]
+    for side in ["west", "east"] {
+      expect coordinate(tab, ".half.{side} circle:nth-of-type(4)", "cx") == 400.0
+    }
+
+    expect ["x1", "y1", "x2", "y2"].map(name => coordinate(tab, "line.miss", name))
+      == [400.0, drawn[3], 400.0, drawn[7]]
   })
 }
 

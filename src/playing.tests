@@ -3,7 +3,7 @@ import test_tabs { css }
 import server/scenarios { TestClient, becomes_true, kill, start, wait }
 import ./account { joined, signed_in }
 import ./chat
-import ./finish { coordinate, joints }
+import ./finish { coordinate, expect_true_levels, joints }
 import ./lobby
 import ./lobby { begin }
 import ./main { play }
@@ -173,6 +173,7 @@ test "two builders play a round, and each sees only their own half" with test_ta
     drawn = joints(host, "west")
     planned_fall = coordinate(host, ".planned .deck", "y2") - drawn[1]
     expect planned_fall > 5.0 and (drawn[0] - drawn[1] - 2.0 * planned_fall).abs() < 0.01
+    expect_true_levels(host, west.bank, drawn[0], planned_fall)
   })
 }
 
