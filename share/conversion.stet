@@ -87,18 +87,12 @@ proof fn is_below(low: Int, count: Int, mine: Int, theirs: Int, my_unit: Int, th
   require count >= 1 and theirs >= 1 and my_unit >= 1
   require low * theirs <= count * mine and mine * my_unit < theirs * their_unit
   claim low * my_unit < count * their_unit
-
-  prove low * theirs * my_unit <= count * mine * my_unit
-  prove count * mine * my_unit < count * theirs * their_unit
 }
 
 proof fn is_above(high: Int, count: Int, mine: Int, theirs: Int, my_unit: Int, their_unit: Int) {
   require count >= 1 and theirs >= 1 and my_unit >= 1
   require high * theirs >= count * mine and mine * my_unit > theirs * their_unit
   claim high * my_unit > count * their_unit
-
-  prove high * theirs * my_unit >= count * mine * my_unit
-  prove count * mine * my_unit > count * theirs * their_unit
 }
 
 // As in "between 1.05 and 1.50".
