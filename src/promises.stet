@@ -47,8 +47,9 @@ pub fn a_survey_is_taken(edit db: State, user: User, id: Text, landmark: Landmar
   }
 }
 
-// Both builders get a board, from opposite banks. They're sent the same reveal, exactly when the
-// bridge is finished, and each one's half in it is the one that they've been looking at.
+// Both builders get a board, from opposite banks, which says truly whether the game is under way.
+// They're sent the same reveal, exactly when the bridge is finished, and each one's half in it is
+// the one that they've been looking at.
 pub fn both_see_the_same_finish(db: State, host: User, guest: User, id: Text) -> Bool
     fails nothing {
   claim result
@@ -58,6 +59,10 @@ pub fn both_see_the_same_finish(db: State, host: User, guest: User, id: Text) ->
   west = playing.board(host, db, id) catch _ { return false }
   east = playing.board(guest, db, id) catch _ { return false }
   if west.sight.side is not :west or east.sight.side is not :east { return false }
+  if [west, east].any(it => it.partner is none or it.abandoned_by != game.abandoned_by) {
+    return false
+  }
+
   shown = west.reveal else return east.reveal is none and not west.sight.is_finished()
   west.sight.is_finished()
     and east.reveal == shown

@@ -97,6 +97,8 @@ fn Bridge.measure(self, pebbles: Int) -> Measure {
 }
 
 fn Bridge.nearest_meeting(self) -> Int {
+  claim @deal.can_meet_at(result / @deal.west.unit, result / @deal.east.unit)
+
   prove @deal.can_meet_at(@deal.west.meeting, @deal.east.meeting)  // so there's at least one
   both_tips = @tip(:west) * @deal.west.unit + @tip(:east) * @deal.east.unit
   @deal.meetings().min_by(height => (2 * Int(height) - both_tips).abs()) else never
