@@ -38,9 +38,11 @@ type Experience = Map<(Int, Int), List<(Int, Int)>>
 
 fn study(spans: Spans) -> Experience {
   var seen: Experience = Map()
-  for dealt in many_deals(spans, 300_000) {
-    banks = (dealt.west.height, dealt.east.height)
-    seen.get_or_insert(banks, []).push((dealt.west.unit, dealt.east.unit))
+  for dealt in many_deals(spans, 100_000) {
+    // Neither bank is favored, so each deal teaches its mirror image too.
+    for (west, east) in [(dealt.west, dealt.east), (dealt.east, dealt.west)] {
+      seen.get_or_insert((west.height, east.height), []).push((west.unit, east.unit))
+    }
   }
 
   seen

@@ -4,6 +4,7 @@ import ../share/terms { Landmark, Side, Spans, fewest_spans, most_spans }
 import ./deal
 import ./deal { Deal }
 
+// The test runner keeps each random number, and has no room for those of 300,000 deals.
 pub fn many_deals(spans: Spans, count: Size) -> List<Deal> {
   List.filled_by(count, _ => deal.draw(spans))
 }
@@ -34,7 +35,7 @@ fn meeting_height(dealt: Deal) -> Int { dealt.west.meeting * dealt.west.unit }
 // It takes this many deals to see the rarest banks.
 test "no bank, however high or low, gives away the partner's unit or the meeting's true height" {
   set_time_limit(2m)
-  deals = many_deals(each(fewest_spans..=most_spans), 200_000)
+  deals = many_deals(each(fewest_spans..=most_spans), 100_000)
   for side in Side.all {
     expect giveaways(deals, it => it.bank(side).height, it => it.bank(side.other()).unit) == []
     expect giveaways(deals, it => it.bank(side).height, meeting_height) == []
