@@ -110,4 +110,11 @@ test "a second survey narrows the range, and a mistyped one leaves none" {
   expect convert([], 1) is none
 }
 
+test "readings that only just contradict each other leave no range either" {
+  // By the mill, one of their units is more than 14/11 of mine, and by the tower it's less.
+  (mill, tower) = (Pair { mine: 14, theirs: 10 }, Pair { mine: 27, theirs: 22 })
+  expect convert([mill, tower], each(1, 11, 100)) is none
+  expect convert([mill, Pair { mine: 27, theirs: 21 }], 1)?.text() == "between 1.27 and 1.34"
+}
+
 expect Range { low: 5, high: 1205 }.text() == "between 0.05 and 12.05"
