@@ -83,6 +83,40 @@ pub proof fn shared_range_has_the_truth(
   }
 }
 
+// Whether units of these sizes could give both readings of one height.
+spec fn Pair.fits(self, my_unit: Int, their_unit: Int) -> Bool {
+  my_unit >= 1
+    and their_unit >= 1
+    and @mine * my_unit < (@theirs + 1) * their_unit
+    and @theirs * their_unit < (@mine + 1) * my_unit
+}
+
+// A game's two surveys are only given a range if some pair of units would explain them both.
+pub proof fn a_range_is_possible(first: Pair, second: Pair, count: Noted) {
+  claim if convert([first, second], count) is not none {
+    any my_unit: Int, their_unit: Int {
+      first.fits(my_unit, their_unit) and second.fits(my_unit, their_unit)
+    }
+  }
+
+  // Adding the tops and the bottoms of two fractions gives one that's between them.
+  if convert([first, second], count) is none { return }
+  low = if first.mine * (second.theirs + 1) > second.mine * (first.theirs + 1) {
+    first
+  } else {
+    second
+  }
+
+  high = if (first.mine + 1) * second.theirs < (second.mine + 1) * first.theirs {
+    first
+  } else {
+    second
+  }
+
+  (my_unit, their_unit) = (low.theirs + 1 + high.theirs, low.mine + high.mine + 1)
+  prove first.fits(my_unit, their_unit) and second.fits(my_unit, their_unit)
+}
+
 proof fn is_below(low: Int, count: Int, mine: Int, theirs: Int, my_unit: Int, their_unit: Int) {
   require count >= 1 and theirs >= 1 and my_unit >= 1
   require low * theirs <= count * mine and mine * my_unit < theirs * their_unit
