@@ -31,10 +31,17 @@ pub fn convert(pairs: [Pair], count: Noted) -> Range? {
     }
   }
 
+  // Ranges are rounded outward, so two can overlap though their readings contradict each other.
+  if pairs.any(one => pairs.any(other => one.is_wholly_above(other))) { return none }
   ranges = pairs.map(pair => pair.convert(count))
   low = try ranges.map(range => range.low).max()
   high = try ranges.map(range => range.high).min()
-  if low < high { Range { low, high } } else { none }
+  Range { low, high }
+}
+
+// Whether the least that this pair allows the conversion to be is too much for the other.
+fn Pair.is_wholly_above(self, other: Pair) -> Bool {
+  @mine * other.theirs >= (other.mine + 1) * (@theirs + 1)
 }
 
 // If both readings are right, the true conversion is inside the range, whatever the units are.
@@ -81,6 +88,12 @@ pub proof fn shared_range_has_the_truth(
   } by {
     range_has_the_truth(pair, count, heights[i], my_unit, their_unit)
   }
+
+  prove every one in pairs {
+    every other in pairs { not one.is_wholly_above(other) }
+  } by {
+    fitting_pairs_overlap(one, other, my_unit, their_unit)
+  }
 }
 
 // Whether units of these sizes could give both readings of one height.
@@ -115,6 +128,11 @@ pub proof fn a_range_is_possible(first: Pair, second: Pair, count: Noted) {
 
   (my_unit, their_unit) = (low.theirs + 1 + high.theirs, low.mine + high.mine + 1)
   prove first.fits(my_unit, their_unit) and second.fits(my_unit, their_unit)
+}
+
+proof fn fitting_pairs_overlap(one: Pair, other: Pair, my_unit: Int, their_unit: Int) {
+  require one.fits(my_unit, their_unit) and other.fits(my_unit, their_unit)
+  claim not one.is_wholly_above(other)
 }
 
 proof fn is_below(low: Int, count: Int, mine: Int, theirs: Int, my_unit: Int, their_unit: Int) {
