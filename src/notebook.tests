@@ -1,5 +1,5 @@
 import test_tabs { css }
-import server/scenarios { wait }
+import server/scenarios { TestClient, wait }
 import ./account { joined }
 import ./lobby { begin }
 import ./main { play }
@@ -48,5 +48,41 @@ test "a note belongs to one builder, in one game" {
     expect bo.send(Server.notebook.notes(id)).is_empty()
     expect ann.send(Server.notebook.notes(other_id)).is_empty()
     expect joined("mal").send(Server.notebook.write(:mill, id, 1)) fails e and e.kind is :not_found
+  })
+}
+
+// Returns the id of a game that these two have begun by surveying the mill.
+fn begin_with_mill(ann: TestClient, bo: TestClient) -> Text {
+  id = begin(ann, bo)
+  for builder in [copy ann, copy bo] { builder.send(Server.playing.survey(id, 1, :mill)) }
+  id
+}
+
+test "a note that's corrected on another device is corrected on this one" with test_tabs {
+  play(() => {
+    ann = joined("ann")
+    id = begin_with_mill(ann, joined("bo"))
+    tab = ann.open_tab("/games/{id}")
+    tab.type("bo's mill reading", "21")
+    wait(5s)
+    ann.send(Server.notebook.write(:mill, id, 12))
+    wait(5s)
+    expect tab.value("bo's mill reading") == "12"
+  })
+}
+
+test "a note that couldn't be saved doesn't stay in its field" with test_tabs {
+  play(() => {
+    ann = joined("ann")
+    id = begin_with_mill(ann, joined("bo"))
+    ann.send(Server.notebook.write(:mill, id, 21))
+    tab = ann.open_tab("/games/{id}")
+    tab.set_network(:offline)
+    tab.type("bo's mill reading", "12")
+    wait(1m)
+    tab.set_network(:ok)
+    wait(1m)
+    expect ann.send(Server.notebook.notes(id)) == [Note { landmark: :mill, heard: 21 }]
+    expect tab.value("bo's mill reading") == "21"
   })
 }
