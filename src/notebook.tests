@@ -1,5 +1,7 @@
 import test_tabs { css }
 import server/scenarios { TestClient, wait }
+import ../share/conversion
+import ../share/conversion { Pair }
 import ./account { joined }
 import ./lobby { begin }
 import ./main { play }
@@ -86,3 +88,46 @@ test "a note that couldn't be saved doesn't stay in its field" with test_tabs {
     expect tab.value("bo's mill reading") == "21"
   })
 }
+
+type Jotting = here | elsewhere | in_an_outage | rubbed_out | rubbed_out_elsewhere | mistyped
+
+test "whatever happens to a note, the range is worked out from what its field shows"
+    with test_tabs {
+  set_time_limit(5m)
+  jottings = [each(Jotting.all), each(Jotting.all)]
+  play(() => {
+    ann = joined("ann")
+    id = begin_with_mill(ann, joined("bo"))
+    ann.send(Server.notebook.write(:mill, id, 4))
+    (tab, field) = (ann.open_tab("/games/{id}"), "bo's mill reading")
+    mine = Noted.of(sight_of(ann, id).readings[0].height) else panic("no mill is that high")
+    for index, jotting in jottings {
+      heard: Noted = if index == 0 { 12 } else { 21 }
+      match jotting {
+        :here => tab.type(field, "{heard}")
+        :elsewhere => ann.send(Server.notebook.write(:mill, id, heard))
+        :in_an_outage => {
+          tab.set_network(:offline)
+          tab.type(field, "{heard}")
+          wait(1m)
+          tab.set_network(:ok)
+        }
+        :rubbed_out => tab.type(field, "")
+        :rubbed_out_elsewhere => ann.send(Server.notebook.write(:mill, id, none))
+        :mistyped => tab.type(field, "12345")
+      }
+
+      wait(1m)
+      shown = noted(tab.value(field))
+      expect ann.send(Server.notebook.notes(id)).first()?.heard == shown
+      expect tab.texts(css(".answer b")) == match shown {
+        some(theirs) => [Pair { mine, theirs }.convert(1).text()]
+        none => []
+      }
+
+      if jotting is :here | :elsewhere { expect shown == heard }
+    }
+  })
+}
+
+fn noted(typed: Str) -> Noted? { Noted.of(try typed.to_int()) }
