@@ -39,7 +39,16 @@ fn heard(notes: [Note], landmark: Landmark) -> Noted? {
 }
 
 view NoteField(label: Str, saved: Noted?, on.write: Noted?) {
+  // Text that isn't a reading makes this none, which rubs the note out.
   var typed = saved
+
+  // The range is worked out from the note, which can also change on another device, or go back if a
+  // save fails.
+  task show_the_note {
+    restart on saved
+
+    @typed = saved
+  }
 
   <label>
     <span>{label}</span>
