@@ -8,6 +8,8 @@ import server/store
 import ../share/conversion { Noted }
 import ../share/invitation_code
 import ../share/terms { Side, Spans }
+import ./allowance
+import ./allowance { Spending }
 import ./bridge { Bridge }
 import ./roles { Role }
 
@@ -67,6 +69,7 @@ pub type State {
   // What a builder says that their partner read, by user id, game id and landmark. The user owns
   // it.
   pub notes: store.Table<(Text, Text, Text), Private<Noted>> = store.Table(),
+  pub spending: store.Table<Text, Spending> = store.Table(),  // by user id
 }
 
 pub State is store.Tables
@@ -92,7 +95,7 @@ pub State is saved_state.Stored {
   // This runs after every change, whichever mutation, job or sign-up made it. If a rule is broken,
   // nothing is saved. state.tests breaks each one on purpose.
   fn rules(before: State, after: State, edit tx: saved_state.Tx) {
-    State { names, games, bridges, messages, notes } = after
+    State { names, games, bridges, messages, notes, spending } = after
 
     only_own_name = names.all_changes(before.names, (member_id, _, _) => member_id == tx.user_id)
     tx.guard_rule(
@@ -140,6 +143,19 @@ pub State is saved_state.Stored {
 
     kept_notes = tx.keeps_rule("only its owner writes in a notebook", is_own_note)
     proved require kept_notes
+
+    spent_before = allowance.spent_today(before.spending.get(tx.user_id), tx.now)
+    spent = allowance.spent_today(spending.get(tx.user_id), tx.now)
+    added = games.total_change(before.games, _ => allowance.game_cost)
+      + messages.total_change(before.messages, row => cost_of(row))
+    is_paid_for = added <= spent - spent_before
+      and spending.all_changes(before.spending, (user_id, _, _) => {
+        user_id == tx.user_id and spent_before < spent <= allowance.daily_limit
+      })
+
+    kept_allowance =
+      tx.keeps_rule("games and messages come out of the day's allowance", is_paid_for)
+    proved require kept_allowance
   }
 }
 
@@ -182,6 +198,10 @@ fn may_change_bridge(user_id: Str, game: Game?, old_bridge: Bridge?, new_bridge:
   now = new_bridge else return false
   was = old_bridge else return now.is_fresh(current.spans)
   current.guest_id is not none and current.abandoned_by is none and now.follows(was, side)
+}
+
+fn cost_of(row: Private<Message>) -> Int {
+  allowance.message_cost((opened(row, row.owner) else panic("its owner can read it")).text)
 }
 
 fn opened<T: Copy + Owned>(row: Private<T>?, owner: Str) -> T? {

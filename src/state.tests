@@ -1,6 +1,7 @@
 // These tests break each rule in `State.rules` on purpose. The mutations never do, so nothing else
 // would notice if a rule were weakened or removed.
 
+import time
 import ./bridge { built }
 
 fn anns_game(guest_id: Text? = none, code: Str = "A") -> Game {
@@ -11,10 +12,13 @@ fn message_from(side: Side, id: Str = "full") -> Private<Message> {
   Private(id, Message { side, round: 1, text: "Hi" })
 }
 
+fn todays(amount: Size) -> Spending { Spending { day: time.date(Moment.epoch()), amount } }
+
 // Returns whether the rules let `user_id` make this edit, starting from a State in which Ann has
 // hosted the game "open", which has a free seat, and "full", which she plays with Bo. They've
-// also finished the game "done", and she has abandoned "left".
-fn is_allowed(user_id: Str, role: Int = 0, make_edit: fn(edit State)) -> Bool {
+// also finished the game "done", and she has abandoned "left". She has spent 500 today, and the
+// user spends `paid` more, which by default is plenty.
+fn is_allowed(user_id: Str, role: Int = 0, paid: Size = 10_000, make_edit: fn(edit State)) -> Bool {
   var before = State {}
   before.games.insert("open", anns_game(none, "A"))
   before.games.insert("full", anns_game("bo", "B"))
@@ -23,7 +27,12 @@ fn is_allowed(user_id: Str, role: Int = 0, make_edit: fn(edit State)) -> Bool {
   for id in ["open", "full", "left"] { before.bridges.insert(id, Private(id, built([]))) }
   before.bridges.insert("done", Private("done", built([(0, 0), (0, 0), (0, 0)])))
   before.messages.insert(("full", 0), message_from(:west))
+  before.spending.insert("ann", todays(500))
   var after = copy before, tx = saved_state.fake_tx(user_id, Moment.epoch(), role)
+  if paid > 0 {
+    after.spending.put(user_id, todays(paid + if user_id == "ann" { 500 } else { 0 }))
+  }
+
   make_edit(edit after)
   saved_state.run_rules(before, after, edit tx)
   tx.broken_rule is none  // It's an Error, whose text() is the rule's message, or else its name.
@@ -132,4 +141,25 @@ test "only its owner writes in a notebook" {
   expect is_allowed("ann", current => current.notes.put(key, Private("ann", 12)))
   expect not is_allowed("ann", current => current.notes.put(key, Private("bo", 12)))
   expect not is_allowed("bo", current => current.notes.put(key, Private(each("ann", "bo"), 12)))
+}
+
+test "games and messages come out of the day's allowance" {
+  short = each(0, 1)
+  expect is_allowed(
+    "ann",
+    paid: 2_000 - short,
+    current => current.games.put("new", anns_game(none, "C")),
+  ) == (short == 0)
+  are_both_saved = is_allowed("ann", paid: 2 * 102 - short, current => {
+    for number in 1..=2 { current.messages.put(("full", number), message_from(:west)) }
+  })
+
+  expect are_both_saved == (short == 0)
+}
+
+test "nobody overspends, wins back what they've spent, or spends another's allowance" {
+  expect is_allowed("ann", paid: 999_500, _ => {}) and not is_allowed("ann", paid: 999_501, _ => {})
+  expect not is_allowed("ann", paid: 0, current => current.spending.remove("ann"))
+  expect not is_allowed("ann", paid: 0, current => current.spending.put("ann", todays(499)))
+  expect not is_allowed("bo", current => current.spending.put("ann", todays(501)))
 }

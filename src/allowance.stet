@@ -1,0 +1,17 @@
+// How much one account may add to the server in a day. All that's saved is held in memory, and
+// nothing deletes a game that has begun, so one person could otherwise fill it for everyone.
+import time
+
+// These are roughly in bytes of memory. A game's cost covers its moves and both notebooks, so that
+// a builder who has run out can still finish it.
+pub const daily_limit = 1_000_000
+pub const game_cost = 2_000
+
+pub fn message_cost(text: Str) -> Int { 100 + text.size }
+
+// What an account spent on the last day, in UTC, on which it spent anything.
+pub data Spending { day: time.Date, amount: Size }
+
+pub fn spent_today(spending: Spending?, now: Moment) -> Int {
+  if spending is some(last) and last.day == time.date(now) { last.amount } else { 0 }
+}
