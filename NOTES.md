@@ -5,6 +5,7 @@
 - **Is it messages *or* a survey in a round?** The brief says "or", but also that the builders talk freely. So messages are never rationed by round, and a survey costs neither a message nor a span.
 - **Are the two surveys shared?** We take it that a game has two in all, and that each one gives both builders a reading of the same landmark.
 - **May a span be level?** The brief says "raise or lower". We count a rise of 0 as whole units too.
+- **Should anyone be able to join, while games are kept for good?** One account can add about 1 MB a day, but someone with a few hundred email addresses could still fill a small server, and then nobody could host or talk. Joining by invitation (share/joining.stet) would stop that, and deleting old games would undo it.
 - **Is giving up a finish?** We say no, so an abandoned game never shows its true heights.
 
 ## Rules that must always hold
@@ -43,6 +44,7 @@ Playing:
 - Taller landmarks come out of the mist in later rounds, and the tallest only in the last.
 - The notebook works only from what I type into it. It never says whether my partner really read that.
 - A message has up to 500 characters, and a game up to 1,000 messages. Builders can go on talking after the finish.
+- Each day, by UTC, an account has an allowance of 1,000,000 for what it adds. Dealing a game costs 2,000, even if it's canceled, and a message costs 100 and its size in bytes. That's enough for 100 games and 5,000 ordinary messages. Joining, moves and notes are free.
 - A host can have ten games waiting for a partner, and can cancel one until someone joins. An invitation doesn't expire.
 - Either builder can abandon a game before the finish. Its messages can still be read, but nobody can add to them.
 - After the finish, either builder can deal one rematch, and is its host. Their partner is seated in it without being asked.

@@ -1,6 +1,8 @@
 // How much one account may add to the server in a day. All that's saved is held in memory, and
 // nothing deletes a game that has begun, so one person could otherwise fill it for everyone.
+import calls
 import time
+import ./state { State }
 
 // These are roughly in bytes of memory. A game's cost covers its moves and both notebooks, so that
 // a builder who has run out can still finish it.
@@ -14,4 +16,18 @@ pub data Spending { day: time.Date, amount: Size }
 
 pub fn spent_today(spending: Spending?, now: Moment) -> Int {
   if spending is some(last) and last.day == time.date(now) { last.amount } else { 0 }
+}
+
+pub fn spend(edit db: State, user_id: Str, now: Moment, cost: Size) {
+  // Nobody is refused who still has enough left.
+  claim succeeds == (spent_today((old db).spending.row(user_id), now) + cost <= daily_limit)
+
+  amount = spent_today(db.spending.get(user_id), now) + cost
+  if amount > daily_limit {
+    fail calls.invalid(
+      "You've reached today's limit on new games and messages, which ends at midnight UTC. You can still build."
+    )
+  }
+
+  db.spending.put(user_id, Spending { day: time.date(now), amount })
 }

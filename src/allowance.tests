@@ -1,11 +1,14 @@
 // All that's saved is held in memory, and nothing deletes a game that has begun.
-import server/scenarios { TestClient }
+import tasks
+import server/scenarios { TestClient, kill, move_clock, start }
 import ./account { joined }
 import ./chat
 import ./chat { MessageText }
 import ./lobby
 import ./lobby { begin, code_of }
 import ./main { play }
+import ./notebook
+import ./playing { play_round, sight_of }
 
 with scenarios
 
@@ -40,4 +43,52 @@ test "one account can't fill the server with games, even if another joins them a
 
     expect mal.send(Server.lobby.games()).size <= 500
   })
+}
+
+test "someone who has run out can still finish their game, and starts afresh the next day" {
+  set_time_limit(2m)
+  play(() => {
+    (ann, bo) = (joined("ann"), joined("bo"))
+    id = begin(ann, bo)
+
+    // The game costs 2,000 and each message 2,100, which leaves 500.
+    expect flood_with_messages(ann, id) == 475
+    replies =
+      tasks.map_index(8, _ => ann.post_call(Server.chat.send(id, "Twenty-five bytes of text")))
+    expect replies.count(reply => reply.status() == 200) == 4
+
+    ann.send(Server.notebook.write(:mill, id, 12))
+    for _ in 0..3 { play_round(ann, bo, id, 0, 0) }
+    expect sight_of(ann, id).is_finished()
+    bo.send(Server.chat.send(id, "I can still talk"))
+    _ = begin(bo, ann)
+
+    // Scenes start at 09:00 UTC.
+    kill()
+    move_clock(14h)
+    start([])
+    expect ann.send(Server.chat.send(id, "!")) fails e and e.message.contains("today's limit")
+    expect ann.send(Server.lobby.host(3)) fails e and e.message.contains("today's limit")
+    expect ann.send(Server.lobby.rematch(id, 3)) fails e and e.message.contains("today's limit")
+    move_clock(1h)
+    ann.send(Server.chat.send(id, largest_message()))
+    _ = ann.send(Server.lobby.rematch(id, 3))
+  })
+}
+
+// That's a game every ten minutes and a message every twelve seconds, for over sixteen hours.
+test "the keenest builder can host 100 games in a day, and send 5,000 messages" {
+  var db = State {}
+  now = Moment.epoch()
+  for _ in 0..100 {
+    expect spend(edit db, "ann", now, game_cost) succeeds
+    for _ in 0..50 {
+      expect spend(
+        edit db,
+        "ann",
+        now,
+        message_cost("I make the tower 27 herons, so let's both aim for 42 of mine"),
+      ) succeeds
+    }
+  }
 }

@@ -1,9 +1,10 @@
 // What two builders say to each other. It's the only way that a measurement crosses the gorge.
 import calls
-import server/backend { User }
+import server/backend { Now, User }
 import server/private_rows { Private }
 import ../share/terms { Side }
 import ./access
+import ./allowance
 import ./state { State }
 
 pub type MessageText = state.MessageText
@@ -25,7 +26,7 @@ export query messages(user: User, db: State, id: Text) -> List<Message> {
   })
 }
 
-export mutation send(user: User, edit db: State, id: Text, text: MessageText) {
+export mutation send(user: User, now: Now, edit db: State, id: Text, text: MessageText) {
   seat = access.seat(db, user, id)
   seat.check_in_play()
   number = db.messages.count_under(id)
@@ -33,6 +34,7 @@ export mutation send(user: User, edit db: State, id: Text, text: MessageText) {
     fail calls.invalid("This game has reached its limit of 1,000 messages.")
   }
 
+  allowance.spend(edit db, user.id, now, allowance.message_cost(text))
   message = state.Message { side: seat.side, round: seat.sight(db).round(), text }
   db.messages.insert((id, number), Private(id, message))
 }

@@ -7,6 +7,7 @@ import ../share/terms { Spans }
 import ./access
 import ./access { Seat }
 import ./account
+import ./allowance
 import ./bridge { Bridge }
 import ./deal
 import ./deal { Deal }
@@ -69,6 +70,7 @@ Hosting is backend.Change {
       rematch_of: @rematch_of,
     }
 
+    allowance.spend(edit db, user.id, tx.now, allowance.game_cost)
     id = tx.new_id()
     db.games.insert(id, game)
     db.bridges.insert(id, Private(id, Bridge(@deal)))

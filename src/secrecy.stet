@@ -1,7 +1,7 @@
 // Proves that the game's routes give away none of its secrets before the finish. Each proof calls
 // one route twice, with two different bridges in one game's place. Add a proof for each new route.
 // Nothing calls this code. main.stet imports it so that it's proved.
-import server/backend { User }
+import server/backend { Now, User }
 import server/private_rows { Private }
 import ../share/conversion { Noted }
 import ../share/terms { Landmark, Rise }
@@ -143,10 +143,11 @@ pub fn join_is_blind(worlds: Worlds, code: Text) -> ProofOnly<Bool> fails nothin
   worlds.change_alike((edit db) => lobby.join(worlds.user, edit db, code))
 }
 
-pub fn send_is_blind(worlds: Worlds, id: Text, text: MessageText) -> ProofOnly<Bool> fails nothing {
+pub fn send_is_blind(worlds: Worlds, now: Now, id: Text, text: MessageText) -> ProofOnly<Bool>
+    fails nothing {
   claim result
 
-  worlds.change_alike((edit db) => chat.send(worlds.user, edit db, id, text))
+  worlds.change_alike((edit db) => chat.send(worlds.user, now, edit db, id, text))
 }
 
 pub fn write_is_blind(
