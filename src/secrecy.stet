@@ -4,7 +4,7 @@
 import server/backend { Now, User }
 import server/private_rows { Private }
 import ../share/conversion { Noted }
-import ../share/terms { Landmark, Rise }
+import ../share/terms { Landmark, Rise, Side }
 import ./bridge { Bridge }
 import ./chat
 import ./chat { MessageText }
@@ -159,4 +159,64 @@ pub fn write_is_blind(
   claim result
 
   worlds.change_alike((edit db) => notebook.write(worlds.user, edit db, landmark, id, heard))
+}
+
+// ## Moves
+
+// The proofs above are about one call, and leave out what it does to the bridge. So these show that
+// two bridges which look alike still do after either builder's move, until there's something new
+// that the viewer is meant to know.
+pub data Twins { first: Bridge, second: Bridge, viewer: Side }
+
+fn Twins.look_alike(self) -> Bool { @first.differs_only_in_secrets(@second, @viewer) }
+
+// The partner may even place different spans in the two.
+pub fn placing_shows_nothing(
+  take twins: Twins,
+  mover: Side,
+  round: Int,
+  rises: (Rise, Rise),
+) -> Bool {
+  claim result
+
+  if not twins.look_alike() or (mover == twins.viewer and rises.0 != rises.1) { return true }
+  twins.first.place(mover, round, rises.0) catch _ {}
+  twins.second.place(mover, round, rises.1) catch _ {}
+  twins.look_alike() or (twins.first.is_finished() and twins.second.is_finished())
+}
+
+pub fn taking_back_shows_nothing(take twins: Twins, mover: Side, round: Int) -> Bool {
+  claim result
+
+  if not twins.look_alike() { return true }
+  twins.first.take_back(mover, round) catch _ {}
+  twins.second.take_back(mover, round) catch _ {}
+  twins.look_alike()
+}
+
+pub fn surveying_shows_only_a_reading(
+  take twins: Twins,
+  mover: Side,
+  round: Int,
+  landmark: Landmark,
+) -> Bool {
+  claim result
+
+  if not twins.look_alike() { return true }
+  earlier = twins.first.sight(twins.viewer).readings.size
+  twins.first.survey(mover, round, landmark) catch _ {}
+  twins.second.survey(mover, round, landmark) catch _ {}
+  twins.look_alike()
+    or (twins.first.sight(twins.viewer).readings.get(earlier) is some(one)
+      and twins.second.sight(twins.viewer).readings.get(earlier) is some(other)
+      and one.height != other.height)
+}
+
+pub fn withdrawing_shows_nothing(take twins: Twins, mover: Side, round: Int) -> Bool {
+  claim result
+
+  if not twins.look_alike() { return true }
+  twins.first.withdraw_suggestion(mover, round) catch _ {}
+  twins.second.withdraw_suggestion(mover, round) catch _ {}
+  twins.look_alike()
 }
