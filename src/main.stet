@@ -15,6 +15,7 @@ import server/saved_state
 import ./access
 import ./bridge
 import ./people
+import ./playing
 import ./promises
 import ./routes
 import ./secrecy
@@ -23,8 +24,10 @@ import ./state { database }
 // A private row is opened only for its owner, for a builder in its game, or by the store's rules.
 claim never uses private_rows.read_as except [access.own, access.Seat.open, state.State.rules]
 
-// A route is lent the bridge while it makes a move. Even so, it can only look at one from its
-// caller's seat, so it can't ask for the partner's side, or finish a copy to see the truth.
+// A route is lent the bridge while it makes a move. Even so, it can only look at one from a seat,
+// and only one route places spans, so no other can finish a copy to see the truth. These don't stop
+// a route from forging a seat in a copy of the store, so secrecy.stet is still needed.
+claim never uses bridge.Bridge.place except [playing.place]
 claim never uses bridge.Bridge.sight except [access.Seat.sight, bridge.Bridge.survey]
 claim never uses bridge.Bridge.reveal except [access.Seat.reveal]
 

@@ -82,12 +82,14 @@ fn look_alikes(side: Side) -> (Rigged, Rigged) {
   panic("a builder's own numbers always give some secret away")
 }
 
-type Stage = invited | first_round | last_round | abandoned
+type Stage = invited | begun | first_round | last_round | abandoned
 
 test "no route tells a builder anything of the deal but their own numbers" with scenarios {
   set_time_limit(5m)
   (side, stage) = each(
     (Side.east, Stage.invited),
+    (:west, :begun),
+    (:east, :begun),
     (:west, :first_round),
     (:east, :first_round),
     (:west, :last_round),
@@ -112,6 +114,7 @@ test "no route tells a builder anything of the deal but their own numbers" with 
     _ = east.send(Server.lobby.invitation(code))
     if stage is :invited { return }
     _ = east.send(Server.lobby.join(code))
+    if stage is :begun { return }
 
     // The partner moves first, so that the builder's next call takes a survey or builds a round.
     if stage is :first_round {
