@@ -2,6 +2,7 @@
 
 ## Open questions
 - **Should an exact meeting need a survey?** The brief doesn't say. Both banks are near the meeting and are counted from the river, so their two numbers are already a rough conversion. Builders who know how games are dealt, and tell each other their banks, meet in about half their games with no survey. We allow that.
+- **May a builder work out their own unit's size?** The brief calls it secretly sized. It's never shown, but banks and landmarks are drawn from fixed ranges of pebbles. So someone who knows those is sure of their own unit, and so of their own true heights, in 2 to 5% of games from their bank, and in about a third after surveying the mill and the tower. Those numbers alone settle the conversion in under 1 game in 200. We allow that. Much wider ranges would hide more, and change how hard the game is.
 - **Is it messages *or* a survey in a round?** The brief says "or", but also that the builders talk freely. So messages are never rationed by round, and a survey costs neither a message nor a span.
 - **Are the two surveys shared?** We take it that a game has two in all, and that each one gives both builders a reading of the same landmark.
 - **May a span be level?** The brief says "raise or lower". We count a rise of 0 as whole units too.
@@ -37,13 +38,13 @@ Playing:
 - The host chooses from 3 to 8 spans, and builds from the west bank. A span rises or falls by at most 3 units.
 - A unit is from 3 to 9 pebbles, and its name says nothing about its size.
 - Heights are counted from the river. Each bank is a whole number of its builder's units high, and too high for the bridge to reach the water.
-- Builders may reason about the units from what they see and say. Someone who knows how games are dealt can guess their own unit's size from their bank about half the time, and can be sure of it from a very high one.
+- Builders may reason about the units from what they see and say.
 - The banks are never level with each other, so building straight across always misses.
 - I can take my span back until my partner has placed theirs. They can see that I've placed it.
-- A survey is spent only when one builder suggests a landmark and the other agrees. A suggestion lapses when the round is built. There's at most one survey in a round, and a landmark is surveyed only once.
+- A survey is spent only when one builder suggests a landmark and the other agrees. A suggestion lapses when the round is built, or when either builder suggests another landmark. There's at most one survey in a round, and a landmark is surveyed only once.
 - Taller landmarks come out of the mist in later rounds, and the tallest only in the last.
-- The notebook works only from what I type into it. It never says whether my partner really read that.
-- A message has up to 500 characters, and a game up to 1,000 messages. Builders can go on talking after the finish.
+- The notebook works only from what I type into it. It never says whether my partner really read that, only that two surveys contradict each other. Typing something that isn't a reading rubs the note out.
+- A message has up to 500 characters, and a game up to 1,000 messages. Builders can go on talking after the finish. The form sends one at a time, and one that's entered while another is on its way is quoted in a notice instead.
 - Each day, by UTC, an account has an allowance of 1,000,000 for what it adds. Dealing a game costs 2,000, even if it's canceled, and a message costs 100 and its size in bytes. That's enough for 100 games and 5,000 ordinary messages. Joining, moves and notes are free.
 - A host can have ten games waiting for a partner, and can cancel one until someone joins. An invitation doesn't expire.
 - Either builder can abandon a game before the finish. Its messages can still be read, but nobody can add to them.

@@ -64,6 +64,23 @@ test "a builder's own reading is only a hint at the units" {
   }
 }
 
+fn own_numbers(dealt: Deal, side: Side) -> Int {
+  1_000_000 * dealt.bank(side).height
+    + 1_000 * dealt.reading(side, :mill)
+    + dealt.reading(side, :tower)
+}
+
+// These clues seldom come twice, so `guessed` overrates them. Counted over every possible deal, the
+// figures are at most 76% and 27%.
+test "a bank and two readings say much about a builder's own unit, and less about the conversion" {
+  set_time_limit(2m)
+  deals = many_deals(each(3, 5, 8), 100_000)
+  for side in Side.all {
+    expect guessed(deals, it => own_numbers(it, side), it => it.bank(side).unit) <= 82
+    expect guessed(deals, it => own_numbers(it, side), both_units) <= 52
+  }
+}
+
 fn both_names(dealt: Deal) -> Int { 10 * Int(dealt.west.unit_name) + Int(dealt.east.unit_name) }
 
 test "the units' names, and which bank is yours, are no hint at all" {
