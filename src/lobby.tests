@@ -18,6 +18,18 @@ pub fn begin(host: TestClient, guest: TestClient, spans: Spans = 3) -> Text {
   guest.send(Server.lobby.join(code_of(host, host.send(Server.lobby.host(spans)))))
 }
 
+// Returns the id of a game of five spans. The host's heron is 5 pebbles and the guest's oar is 7,
+// and their banks are 62 herons and 35 oars. It's round 2, after two level spans, and they've just
+// read the mill as 16 herons and 11 oars. The tower would be 27 and 19.
+pub fn begin_known_game(host: TestClient, guest: TestClient) -> Text {
+  (units, names, banks, skyline) = ([8, 0], [0, 0], [46, 4, 3, 0], [9, 20, 9, 80])
+  for roll in units[..] + names + banks + skyline { Random.below.answer_next(roll) }
+  id = begin(host, guest, spans: 5)
+  play_round(host, guest, id, 0, 0)
+  for builder in [copy host, copy guest] { builder.send(Server.playing.survey(id, 2, :mill)) }
+  id
+}
+
 test "a host sends a link, and a newcomer joins by it" with test_tabs {
   play(() => {
     host = joined("ann").open_tab("/")

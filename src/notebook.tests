@@ -1,9 +1,9 @@
-import test_tabs { css }
+import test_tabs { BrowserTab, css }
 import server/scenarios { TestClient, wait }
 import ../share/conversion
 import ../share/conversion { Pair }
 import ./account { joined }
-import ./lobby { begin }
+import ./lobby { begin, begin_known_game }
 import ./main { play }
 import ./playing
 import ./playing { play_round, sight_of }
@@ -131,3 +131,30 @@ test "whatever happens to a note, the range is worked out from what its field sh
 }
 
 fn noted(typed: Str) -> Noted? { Noted.of(try typed.to_int()) }
+
+// ## Conversions
+
+fn conversions(tab: BrowserTab) -> List<Text> { tab.texts(css(".conversions b")) }
+
+test "each builder's notebook lists the conversions that fit, with their own unit first"
+    with test_tabs {
+  play(() => {
+    (ann, bo) = (joined("ann"), joined("bo"))
+    id = begin_known_game(ann, bo)
+    (host, guest) = (ann.open_tab("/games/{id}"), bo.open_tab("/games/{id}"))
+    none_fits = "No conversion fits. Check the readings with bo."
+    expect conversions(host).is_empty() and not host.is_visible(none_fits)
+
+    host.type("bo's mill reading", "11")
+    expect conversions(host) == ["7 herons = 5 oars", "3 herons = 2 oars"]
+    expect host.texts(css(".conversions li")) == conversions(host)
+    expect host.texts(css(".answer b")) == ["between 1.33 and 1.55"]
+    guest.type("ann's mill reading", "16")
+    expect conversions(guest) == ["2 oars = 3 herons", "5 oars = 7 herons"]
+
+    host.type("bo's mill reading", "8")
+    expect conversions(host) == ["9 herons = 5 oars", "2 herons = 1 oar"]
+    host.type("bo's mill reading", "16")
+    expect conversions(host).is_empty() and host.is_visible(none_fits)
+  })
+}

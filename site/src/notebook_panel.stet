@@ -1,10 +1,11 @@
-// A builder's private notebook, which turns pairs of readings into a range for the conversion.
+// A builder's private notebook, which turns pairs of readings into what the conversion could be.
 import ../../share/conversion
 import ../../share/conversion { Noted, Pair }
 import ../../share/sight { Sight }
 import ../../share/terms { Landmark }
 import ../../src/notebook
 import ../../src/notebook { Note }
+import ./conversion_list { ConversionList }
 
 pub view NotebookPanel(id: Text, sight: Sight, partner: Str, notes: [Note]) {
   live pairs = sight.readings.filter_map(reading => Pair {
@@ -70,6 +71,7 @@ view Converter(sight: Sight, partner: Str, pairs: [Pair]) {
     if @count is some(count) and conversion.convert(pairs, count) is some(range) {
       <p class="answer">"That's " <b>{range.text()}</b> " {@mine.many}."</p>
     }
+    <ConversionList sight={sight} partner={partner} pairs={pairs}/>
   } else {
     <p class="alert warning">
       "Those two readings can't both be right. Check them with {partner}."

@@ -1,0 +1,2 @@
+h3 { font-size: 1rem }
+b { color: var(--side) }
