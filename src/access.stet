@@ -106,6 +106,11 @@ pub fn Seat.check_in_play(self) {
   if @game.abandoned_by is not none { fail calls.invalid("This game has been abandoned.") }
 }
 
+pub fn Seat.check_under_way(self, db: State) {
+  @check_in_play()
+  if @sight(db).is_finished() { fail calls.invalid("This bridge is already finished.") }
+}
+
 // Saves the bridge as `make_move` leaves it. That is given the side that this builder plays.
 pub fn Seat.move(self, edit db: State, make_move: fn(edit Bridge, Side) fails calls.CallError) {
   @check_in_play()

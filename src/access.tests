@@ -66,6 +66,20 @@ test "a builder can't tell what span their partner placed, or what they noted" w
   })
 }
 
+test "a builder can't tell what their partner noted as their tip" with scenarios {
+  set_time_limit(5m)
+  two_worlds.run(play, worlds => {
+    (ann, bo) = (joined("ann"), invited("bo").0)
+    id = try_everything(ann, bo)
+    _ = worlds.secretly_either(
+      owner: ann,
+      outsiders: [bo, anonymous()],
+      () => ann.post_call(Server.notebook.write_tip(id, 2, 7)),
+      () => ann.post_call(Server.notebook.write_tip(id, 2, 8)),
+    )
+  })
+}
+
 test "not even an admin can tell what two builders say" with scenarios {
   set_time_limit(5m)
   two_worlds.run(play, worlds => {
@@ -118,6 +132,7 @@ pub fn try_everything(host: TestClient, guest: TestClient) -> Text {
   for _ in 0..3 { play_round(guest, host, finished_id, 0, 0) }
   _ = guest.send(Server.lobby.rematch(finished_id, 3))
   id = begin(host, guest)
+  guest.send(Server.notebook.write_tip(id, 1, 35))
   guest.send(Server.playing.take_back(id, 1))
   guest.send(Server.playing.survey(id, 1, :willow))
   guest.send(Server.playing.withdraw_suggestion(id, 1))
@@ -136,6 +151,7 @@ fn play_games(host: TestClient, guest: TestClient, name: Str) {
   for _ in 0..2 { play_round(host, guest, id, 0, 0) }
   guest.send(Server.chat.send(id, "Hello from {name}"))
   guest.send(Server.notebook.write(:mill, id, 12))
+  guest.send(Server.notebook.write_tip(id, 3, 35))
   guest.send(Server.playing.place(id, 3, 2))
   guest.send(Server.playing.take_back(id, 3))
   for landmark in Landmark.all { guest.send(Server.playing.survey(id, 3, landmark)) }

@@ -1,11 +1,12 @@
-// A builder's own notes of what their partner says that a survey read. The server keeps what's
-// typed, and never checks it against the real reading, since that would give the reading away.
+// A builder's own notes of what their partner says of a survey, or of their tip. The server keeps
+// what's typed, and never checks it against the truth, since that would give the truth away.
+import calls
 import server/backend { User }
 import server/private_rows { Private }
 import ../share/conversion { Noted }
 import ../share/terms { Landmark }
 import ./access
-import ./state { State }
+import ./state { State, TipNote }
 
 pub data Note { landmark: Landmark, heard: Noted }
 
@@ -32,5 +33,35 @@ export mutation write(user: User, edit db: State, landmark: Landmark, id: Text, 
     db.notes.put(key, Private(user.id, reading))
   } else {
     db.notes.remove(key)
+  }
+}
+
+// The partner's tip, as it was noted in this round. A note from an earlier round has lapsed.
+export query tip(user: User, db: State, id: Text) -> Noted? {
+  // The note is the caller's own, from this game.
+  claim if succeeds and result is some(heard) {
+    any round: Int {
+      db.tip_notes.row((user.id, id)) == Private(user.id, TipNote { round, heard })
+    }
+  }
+
+  seat = access.seat(db, user, id)
+  note = try access.own(user, try db.tip_notes.get((user.id, seat.id)))
+  if note.round == seat.sight(db).round() { note.heard } else { none }
+}
+
+// With none for `heard`, this rubs the note out. `round` is the one that the builder was looking
+// at.
+export mutation write_tip(user: User, edit db: State, id: Text, round: Int, heard: Noted?) {
+  seat = access.seat(db, user, id)
+  seat.check_under_way(db)
+  if round != seat.sight(db).round() {
+    fail calls.invalid("That round is over, so your partner's tip may have moved.")
+  }
+
+  if heard is some(height) {
+    db.tip_notes.put((user.id, id), Private(user.id, TipNote { round, heard: height }))
+  } else {
+    db.tip_notes.remove((user.id, id))
   }
 }

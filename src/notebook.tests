@@ -1,5 +1,5 @@
 import test_tabs { BrowserTab, css }
-import server/scenarios { TestClient, wait }
+import server/scenarios { TestClient, becomes_true, kill, start, wait }
 import ../share/conversion
 import ../share/conversion { Pair }
 import ./account { joined }
@@ -156,5 +156,55 @@ test "each builder's notebook lists the conversions that fit, with their own uni
     expect conversions(host) == ["9 herons = 5 oars", "2 herons = 1 oar"]
     host.type("bo's mill reading", "16")
     expect conversions(host).is_empty() and host.is_visible(none_fits)
+  })
+}
+
+// ## The partner's tip
+
+test "a noted tip is one builder's, in one game, and lasts until the round is built" {
+  play(() => {
+    (ann, bo) = (joined("ann"), joined("bo"))
+    (id, other_id) = (begin(ann, bo), begin(ann, bo))
+    ann.send(Server.notebook.write_tip(id, 1, 35))
+    bo.send(Server.notebook.write_tip(id, 1, none))
+    ann.send(Server.playing.place(id, 1, 0))
+    kill()
+    start([])
+    expect ann.send(Server.notebook.tip(id)) == 35
+    expect bo.send(Server.notebook.tip(id)) is none
+    expect ann.send(Server.notebook.tip(other_id)) is none
+    expect joined("mal").send(Server.notebook.write_tip(id, 1, 1)) fails e and e.kind is :not_found
+
+    bo.send(Server.playing.place(id, 1, 0))
+    expect ann.send(Server.notebook.tip(id)) is none
+    ann.send(Server.notebook.write_tip(id, 2, 37))
+    for late in [Server.notebook.write_tip(id, 1, 35), Server.notebook.write_tip(id, 1, none)] {
+      expect ann.send(late) fails e and e.message.contains("That round is over")
+    }
+
+    expect ann.send(Server.notebook.tip(id)) == 37
+    ann.send(Server.notebook.write_tip(id, 2, none))
+    expect ann.send(Server.notebook.tip(id)) is none
+  })
+}
+
+test "the tip's field is blank in a new round, whatever was typed or is still on its way"
+    with test_tabs {
+  (typed, is_late) = each(("35", false), ("35", true), ("12345", false))
+  play(() => {
+    (ann, bo) = (joined("ann"), joined("bo"))
+    id = begin(ann, bo)
+    tab = ann.open_tab("/games/{id}")
+    if is_late {
+      tab.set_network(:late_request(10s), only: "/_calls/notebook/write_tip")
+    }
+
+    tab.type("bo's tip in round 1", typed)
+    play_round(ann, bo, id, 0, 2)
+    expect becomes_true(20s, () => tab.is_visible("Round 2 of 3"))
+    expect tab.value("bo's tip in round 2") == ""
+    wait(1m)
+    tab.reload()
+    expect tab.value("bo's tip in round 2") == "" and ann.send(Server.notebook.tip(id)) is none
   })
 }

@@ -1,5 +1,4 @@
 // One game, as one of its builders sees it.
-import calls
 import server/backend { User }
 import ../share/reveal { Reveal }
 import ../share/sight { Sight }
@@ -55,7 +54,6 @@ export mutation withdraw_suggestion(user: User, edit db: State, id: Text, round:
 // Ends the game for both builders. That isn't a finish, so nothing is revealed.
 export mutation abandon(user: User, edit db: State, id: Text) {
   seat = access.seat(db, user, id)
-  seat.check_in_play()
-  if seat.sight(db).is_finished() { fail calls.invalid("This bridge is already finished.") }
+  seat.check_under_way(db)
   db.games.put(id, Game { ..seat.game, abandoned_by: seat.side })
 }

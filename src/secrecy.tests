@@ -4,6 +4,7 @@
 import random
 import server/scenarios { Reply, TestClient, anonymous }
 import server/two_worlds
+import ../share/conversion { Noted }
 import ../share/terms { Landmark, Side }
 import ./access { try_everything }
 import ./account { joined, signed_in }
@@ -131,6 +132,8 @@ test "no route tells a builder anything of the deal but their own numbers" with 
     }
 
     builder.send(Server.notebook.write(:mill, id, first.deal.reading(side.other(), :mill)))
+    true_tip = first.deal.bank(side.other()).height + if side is :west { -4 } else { 2 }
+    builder.send(Server.notebook.write_tip(id, 3, Noted.of(true_tip)))
     builder.send(Server.playing.place(id, 3, 0))
     if stage is :abandoned { partner.send(Server.playing.abandon(id)) }
   })

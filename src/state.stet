@@ -22,6 +22,9 @@ pub type MessageText = Text
 
 pub data Message { side: Side, round: Int, text: MessageText }
 
+// What a builder says that their partner's tip was at, in one round.
+pub data TipNote { round: Int, heard: Noted }
+
 // Who is playing. `guest_id` is none until someone takes the second seat.
 pub data Game {
   host_id: Text,
@@ -69,6 +72,9 @@ pub type State {
   // What a builder says that their partner read, by user id, game id and landmark. The user owns
   // it.
   pub notes: store.Table<(Text, Text, Text), Private<Noted>> = store.Table(),
+
+  // The last tip that a builder noted, by user id and game id. The user owns it.
+  pub tip_notes: store.Table<(Text, Text), Private<TipNote>> = store.Table(),
   pub spending: store.Table<Text, Spending> = store.Table(),  // by user id
 }
 
@@ -95,7 +101,7 @@ pub State is saved_state.Stored {
   // This runs after every change, whichever mutation, job or sign-up made it. If a rule is broken,
   // nothing is saved. state.tests breaks each one on purpose.
   fn rules(before: State, after: State, edit tx: saved_state.Tx) {
-    State { names, games, bridges, messages, notes, spending } = after
+    State { names, games, bridges, messages, notes, tip_notes, spending } = after
 
     only_own_name = names.all_changes(before.names, (member_id, _, _) => member_id == tx.user_id)
     tx.guard_rule(
@@ -141,7 +147,12 @@ pub State is saved_state.Stored {
       user_id == tx.user_id and (new_row is none or new_row?.owner == user_id)
     })
 
-    kept_notes = tx.keeps_rule("only its owner writes in a notebook", is_own_note)
+    is_own_tip_note = tip_notes.all_changes(before.tip_notes, ((user_id, _), _, new_row) => {
+      user_id == tx.user_id and (new_row is none or new_row?.owner == user_id)
+    })
+
+    kept_notes =
+      tx.keeps_rule("only its owner writes in a notebook", is_own_note and is_own_tip_note)
     proved require kept_notes
 
     spent_before = allowance.spent_today(before.spending.get(tx.user_id), tx.now)

@@ -143,6 +143,13 @@ test "only its owner writes in a notebook" {
   expect not is_allowed("bo", current => current.notes.put(key, Private(each("ann", "bo"), 12)))
 }
 
+test "only its owner notes a tip in a notebook" {
+  (writer, owner) = (each("ann", "bo"), each("ann", "bo"))
+  note = Private(owner, TipNote { round: 1, heard: 12 })
+  expect is_allowed(writer, current => current.tip_notes.put(("ann", "full"), note))
+    == (writer == "ann" and owner == "ann")
+}
+
 test "games and messages come out of the day's allowance" {
   short = each(0, 1)
   expect is_allowed(

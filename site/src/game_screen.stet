@@ -1,5 +1,6 @@
 // One game, from the invitation to the finish.
 import widgets/dialog
+import ../../share/conversion { Noted }
 import ../../src/chat
 import ../../src/chat { Message }
 import ../../src/notebook
@@ -21,6 +22,7 @@ view GameScreen(id: Text) at "/games/{id}" in Shell {
   live board = await Server.playing.board(id)
   live messages = await Server.chat.messages(id)
   live notes = await Server.notebook.notes(id)
+  live tip_note = await Server.notebook.tip(id)
   live sight = @board.sight
 
   <main class="flow {@sight.side.name}">
@@ -38,6 +40,7 @@ view GameScreen(id: Text) at "/games/{id}" in Shell {
         partner={partner}
         messages={@messages}
         notes={@notes}
+        tip_note={@tip_note}
       />
       (some(partner), some(side)) => {
         <AbandonedHeader partner={partner} is_own_doing={side == @sight.side}/>
@@ -50,7 +53,7 @@ view GameScreen(id: Text) at "/games/{id}" in Shell {
   </main>
 }
 
-view Playing(board: Board, partner: Text, messages: [Message], notes: [Note]) {
+view Playing(board: Board, partner: Text, messages: [Message], notes: [Note], tip_note: Noted?) {
   live id = board.id
   live sight = board.sight
 
@@ -73,7 +76,7 @@ view Playing(board: Board, partner: Text, messages: [Message], notes: [Note]) {
       <RematchPanel board={board} partner={partner}/>
     } else {
       <SurveyPanel id={@id} sight={@sight} partner={partner}/>
-      <NotebookPanel id={@id} sight={@sight} partner={partner} notes={notes}/>
+      <NotebookPanel id={@id} sight={@sight} partner={partner} notes={notes} tip_note={tip_note}/>
     }
   </div>
   if board.reveal is none { <AbandonButton id={@id} partner={partner}/> }

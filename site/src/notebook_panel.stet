@@ -7,11 +7,13 @@ import ../../src/notebook
 import ../../src/notebook { Note }
 import ./conversion_list { ConversionList }
 
-pub view NotebookPanel(id: Text, sight: Sight, partner: Str, notes: [Note]) {
+pub view NotebookPanel(id: Text, sight: Sight, partner: Str, notes: [Note], tip_note: Noted?) {
   live pairs = sight.readings.filter_map(reading => Pair {
     mine: try Noted.of(reading.height),
     theirs: try heard(notes, reading.landmark),
   })
+
+  live partners_tip = heard_tip(id, sight.round(), tip_note)
 
   <section class="card stack notebook">
     <header><h2>"Notebook"</h2><span class="badge">"Only you see this"</span></header>
@@ -27,6 +29,12 @@ pub view NotebookPanel(id: Text, sight: Sight, partner: Str, notes: [Note]) {
         on.write={Server.notebook.write(reading.landmark, id, value)}
       />
     }
+    <NoteField
+      key={sight.round()}
+      label="{partner}'s tip in round {sight.round()}"
+      saved={@partners_tip}
+      on.write={Server.notebook.write_tip(id, sight.round(), value)}
+    />
     if not @pairs.is_empty() {
       <Converter sight={sight} partner={partner} pairs={@pairs}/>
     }
@@ -39,8 +47,16 @@ fn heard(notes: [Note], landmark: Landmark) -> Noted? {
   notes.first_where(note => note.landmark == landmark)?.heard
 }
 
+fn heard_tip(id: Text, round: Int, saved: Noted?) -> Noted? {
+  if Server.notebook.write_tip.pending_for(id) is some(call) and call.round == round {
+    return call.heard
+  }
+
+  saved
+}
+
 view NoteField(label: Str, saved: Noted?, on.write: Noted?) {
-  // Text that isn't a reading makes this none, which rubs the note out.
+  // Text that isn't a height makes this none, which rubs the note out.
   var typed = saved
 
   // The range is worked out from the note, which can also change on another device, or go back if a
