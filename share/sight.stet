@@ -1,5 +1,5 @@
 // What a builder is shown while the bridge is being built. Every height here is in their own unit.
-import ./terms { Landmark, Rise, Side, Spans, UnitName, surveys_per_game }
+import ./terms { Landmark, Rise, Side, Spans, UnitName, steepest, surveys_per_game }
 
 // One builder's half of the bridge, in that builder's unit.
 pub data Half { unit_name: UnitName, bank: Int, rises: List<Rise> }
@@ -39,6 +39,13 @@ pub data Sight {
 pub fn Sight.round(self) -> Int { @half.rises.size + 1 }
 
 pub fn Sight.is_finished(self) -> Bool { @half.rises.size == @spans }
+
+// How many units either builder can still go up or down. A span that's only placed still counts.
+pub fn Sight.reach(self) -> Int { steepest * (@spans - @half.rises.size) }
+
+pub fn Sight.unit_name(self, side: Side) -> UnitName {
+  if side == @side { @half.unit_name } else { @partner_unit_name }
+}
 
 pub fn Sight.surveys_left(self) -> Int { surveys_per_game - @readings.size }
 

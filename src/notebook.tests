@@ -208,3 +208,64 @@ test "the tip's field is blank in a new round, whatever was typed or is still on
     expect tab.value("bo's tip in round 2") == "" and ann.send(Server.notebook.tip(id)) is none
   })
 }
+
+// ## Endings
+
+fn endings(tab: BrowserTab) -> List<Text> { tab.texts(css(".conversions .ending")) }
+
+test "with a noted tip, each conversion has an ending until the round is built" with test_tabs {
+  play(() => {
+    (ann, bo) = (joined("ann"), joined("bo"))
+    id = begin_known_game(ann, bo)
+    (host, guest) = (ann.open_tab("/games/{id}"), bo.open_tab("/games/{id}"))
+    (first, second) = ("End at 56 herons and 40 oars: exact", "End at 57 herons and 38 oars: exact")
+    host.type("bo's mill reading", "11")
+    host.type("bo's tip in round 2", "35")
+    guest.type("ann's mill reading", "16")
+    guest.type("ann's tip in round 2", "62")
+    expect endings(host) == [first, second] and endings(guest) == [second, first]
+
+    host.click("Lower by 2")
+    host.click("Place span 2")
+    expect endings(host) == [first, second]
+    kill()
+    start([])
+    host.reload()
+    expect endings(host) == [first, second] and host.value("bo's tip in round 2") == "35"
+
+    bo.send(Server.playing.place(id, 2, 2))
+    expect becomes_true(
+      1m,
+      () => host.is_visible("Round 3 of 5") and guest.is_visible("Round 3 of 5"),
+    )
+    expect host.value("bo's tip in round 3") == "" and guest.value("ann's tip in round 3") == ""
+    for tab in [copy host, copy guest] {
+      expect conversions(tab).size == 2 and endings(tab).is_empty()
+    }
+
+    bo.send(Server.playing.survey(id, 3, :tower))
+    ann.send(Server.playing.survey(id, 3, :tower))
+    expect becomes_true(5s, () => host.texts(css(".surveys b")) == ["16 herons", "27 herons"])
+    host.type("bo's tower reading", "19")
+    host.type("bo's tip in round 3", "37")
+    expect conversions(host) == ["7 herons = 5 oars"] and endings(host) == [first]
+  })
+}
+
+test "when no exact meeting is in reach, the ending is the nearest miss" with test_tabs {
+  play(() => {
+    (ann, bo) = (joined("ann"), joined("bo"))
+    id = begin_known_game(ann, bo)
+    for _ in 2..5 { play_round(ann, bo, id, 0, 0) }
+    tab = ann.open_tab("/games/{id}")
+    tab.type("bo's mill reading", "11")
+    tab.type("bo's tip in round 5", "35")
+    nearest = "End at 59 herons and 38 oars: not exact"
+    expect endings(tab) == [nearest, nearest]
+
+    // The last span can still be taken back.
+    tab.click("Raise by 3")
+    tab.click("Place the last span")
+    expect endings(tab) == [nearest, nearest]
+  })
+}

@@ -1,9 +1,10 @@
-// The notebook's list of the conversions that fit its readings.
-import ../../share/conversion { Pair }
+// The notebook's list of the conversions that fit its readings, each with its best ending.
+import ../../share/conversion { Noted, Pair }
+import ../../share/ending
 import ../../share/ratio
 import ../../share/sight { Sight }
 
-pub view ConversionList(sight: Sight, partner: Str, pairs: [Pair]) {
+pub view ConversionList(sight: Sight, partner: Str, pairs: [Pair], partners_tip: Noted?) {
   live ratios = ratio.fitting(pairs)
 
   if @ratios.is_empty() {
@@ -12,10 +13,22 @@ pub view ConversionList(sight: Sight, partner: Str, pairs: [Pair]) {
     <h3>"Conversions that fit"</h3>
     <ul class="list conversions">
       for fit in @ratios key (fit.mine, fit.theirs) {
+        best = if partners_tip is some(tip) { ending.best(sight, tip, fit) } else { none }
         <li>
-          <b>"{sight.half.unit_name.amount(fit.mine)} = {sight.partner_unit_name.amount(fit.theirs)}"</b>
+          <div>
+            <b>"{sight.half.unit_name.amount(fit.mine)} = {sight.partner_unit_name.amount(fit.theirs)}"</b>
+            if best is some(found) {
+              <small class="ending">
+                "End at {found.ends.text(sight)}: "
+                <span class.success={found.is_exact}>if found.is_exact { "exact" } else { "not exact" }</span>
+              </small>
+            }
+          </div>
         </li>
       }
     </ul>
+    if partners_tip is none {
+      <p class="muted">"Note {partner}'s tip to see the best ending for each."</p>
+    }
   }
 }

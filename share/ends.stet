@@ -1,0 +1,11 @@
+// Where the two halves might end, as in a notebook's ending, a proposal or a target.
+import ./conversion { Noted }
+import ./sight { Sight }
+
+// Each is in its own builder's unit.
+pub data Ends { west: Noted, east: Noted }
+
+// As in "56 herons and 40 oars". The west end comes first, so that both builders say it alike.
+pub fn Ends.text(self, sight: Sight) -> Text {
+  "{sight.unit_name(:west).amount(@west)} and {sight.unit_name(:east).amount(@east)}"
+}
