@@ -9,6 +9,7 @@ import ../share/reveal { Reveal }
 import ../share/sight { Sight }
 import ../share/terms { Side }
 import ./bridge { Bridge }
+import ./plan { Plan }
 import ./state { Game, Message, State }
 
 // A builder's place in a game. Only this module can make one, so no export can skip the check.
@@ -117,4 +118,22 @@ pub fn Seat.move(self, edit db: State, make_move: fn(edit Bridge, Side) fails ca
   var bridge = @bridge(db)
   make_move(edit bridge, @side)
   db.bridges.put(@id, Private(@id, bridge))
+}
+
+// A game has no row for its plan until someone proposes a target.
+pub fn Seat.plan(self, db: State) -> Plan {
+  row = db.plans.get(@id) else return Plan {}
+  @open(row)
+}
+
+// Saves the plan as `take_step` leaves it. That is given the side that this builder plays.
+pub fn Seat.change_plan(
+  self,
+  edit db: State,
+  take_step: fn(edit Plan, Side) fails calls.CallError,
+) {
+  @check_under_way(db)
+  var plan = @plan(db)
+  take_step(edit plan, @side)
+  db.plans.put(@id, Private(@id, plan))
 }

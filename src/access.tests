@@ -7,6 +7,8 @@ import ./account { joined, signed_in }
 import ./main { play }
 import ./notebook
 import ./people { invited }
+import ./planning
+import ./planning { agree_on, ends_at }
 import ./playing
 import ./playing { play_round }
 import ./chat
@@ -93,6 +95,20 @@ test "not even an admin can tell what two builders say" with scenarios {
   })
 }
 
+test "not even an admin can tell what two builders propose" with scenarios {
+  set_time_limit(5m)
+  two_worlds.run(play, worlds => {
+    (ann, bo, admin) = (joined("ann"), invited("bo").0, signed_in("admin"))
+    (id, _) = (begin(ann, bo), try_everything(ann, admin))
+    _ = worlds.secretly_either(
+      owner: ann,
+      outsiders: [admin],
+      () => ann.post_call(Server.planning.propose(id, ends_at(56, 40))),
+      () => ann.post_call(Server.planning.propose(id, ends_at(57, 38))),
+    )
+  })
+}
+
 // This sends thousands of generated calls as those users, with restarts between them, and fails if
 // one gets a 500, as it would for a panic or a broken rule.
 test "no call breaks a rule" (seed: request_search.Seed) with scenarios {
@@ -136,6 +152,7 @@ pub fn try_everything(host: TestClient, guest: TestClient) -> Text {
   guest.send(Server.playing.take_back(id, 1))
   guest.send(Server.playing.survey(id, 1, :willow))
   guest.send(Server.playing.withdraw_suggestion(id, 1))
+  make_plans(host, guest, id)
   play_round(host, guest, id, 1, -2)
   id
 }
@@ -156,4 +173,16 @@ fn play_games(host: TestClient, guest: TestClient, name: Str) {
   guest.send(Server.playing.take_back(id, 3))
   for landmark in Landmark.all { guest.send(Server.playing.survey(id, 3, landmark)) }
   guest.send(Server.playing.withdraw_suggestion(id, 3))
+  make_plans(host, guest, id)
+}
+
+// The guest takes each step once. That leaves a target, and a proposal of the host's.
+fn make_plans(host: TestClient, guest: TestClient, id: Str) {
+  ends = ends_at(56, 40)
+  guest.send(Server.planning.propose(id, ends))
+  guest.send(Server.planning.withdraw(id, ends))
+  agree_on(host, guest, id, ends)
+  guest.send(Server.planning.drop_target(id, ends))
+  agree_on(host, guest, id, ends)
+  host.send(Server.planning.propose(id, ends))
 }

@@ -5,6 +5,7 @@ import ../share/sight { Sight }
 import ../share/terms { Landmark, Rise, Side }
 import ./access
 import ./account
+import ./plan { Plan }
 import ./state { Game, State }
 
 pub data Board {
@@ -15,6 +16,7 @@ pub data Board {
   abandoned_by: Side?,
   rematch_id: Text?,
   sight: Sight,
+  plan: Plan,
   reveal: Reveal?,  // This is none until the bridge is finished.
 }
 
@@ -28,6 +30,7 @@ export query board(user: User, db: State, id: Text) -> Board {
     abandoned_by: seat.game.abandoned_by,
     rematch_id: seat.rematch_id(db),
     sight: seat.sight(db),
+    plan: seat.plan(db),
     reveal: seat.reveal(db),
   }
 }

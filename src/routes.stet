@@ -7,6 +7,7 @@ import ./chat
 import ./lobby
 import ./notebook
 import ./people
+import ./planning
 import ./playing
 import ./reset
 import ./state { database }
@@ -24,6 +25,7 @@ pub fn add(edit router: backend.Router) {
   chat.add_routes(edit router)
   lobby.add_routes(edit router)
   notebook.add_routes(edit router)
+  planning.add_routes(edit router)
   playing.add_routes(edit router)
   people.add_routes(edit router)
   reset.add_routes(edit router)

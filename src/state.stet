@@ -11,6 +11,7 @@ import ../share/terms { Side, Spans }
 import ./allowance
 import ./allowance { Spending }
 import ./bridge { Bridge }
+import ./plan { Plan }
 import ./roles { Role }
 
 // A form shows the message that follows each `where`.
@@ -68,6 +69,7 @@ pub type State {
   // By game id. The game is each row's owner too, so it takes a seat in that game to read one.
   pub bridges: store.Table<Text, Private<Bridge>> = store.Table(),
   pub messages: store.Table<(Text, Int), Private<Message>> = store.Table(),  // and then by number
+  pub plans: store.Table<Text, Private<Plan>> = store.Table(),
 
   // What a builder says that their partner read, by user id, game id and landmark. The user owns
   // it.
@@ -101,7 +103,7 @@ pub State is saved_state.Stored {
   // This runs after every change, whichever mutation, job or sign-up made it. If a rule is broken,
   // nothing is saved. state.tests breaks each one on purpose.
   fn rules(before: State, after: State, edit tx: saved_state.Tx) {
-    State { names, games, bridges, messages, notes, tip_notes, spending } = after
+    State { names, games, bridges, messages, plans, notes, tip_notes, spending } = after
 
     only_own_name = names.all_changes(before.names, (member_id, _, _) => member_id == tx.user_id)
     tx.guard_rule(
@@ -142,6 +144,15 @@ pub State is saved_state.Stored {
 
     kept_messages = tx.keeps_rule("a message is its writer's own, and stays", is_own_message)
     proved require kept_messages
+
+    is_fair_step = plans.all_changes(before.plans, (id, old_row, new_row) => {
+      opened(bridges.get(id), id)?.is_finished() == false
+        and may_change_plan(tx.user_id, games.get(id), opened(old_row, id), opened(new_row, id))
+    })
+
+    kept_plans =
+      tx.keeps_rule("a plan changes only by one builder's step, while they build", is_fair_step)
+    proved require kept_plans
 
     is_own_note = notes.all_changes(before.notes, ((user_id, _, _), _, new_row) => {
       user_id == tx.user_id and (new_row is none or new_row?.owner == user_id)
@@ -209,6 +220,15 @@ fn may_change_bridge(user_id: Str, game: Game?, old_bridge: Bridge?, new_bridge:
   now = new_bridge else return false
   was = old_bridge else return now.is_fresh(current.spans)
   current.guest_id is not none and current.abandoned_by is none and now.follows(was, side)
+}
+
+fn may_change_plan(user_id: Str, game: Game?, old_plan: Plan?, new_plan: Plan?) -> Bool {
+  current = game else return false
+  side = current.side_of(user_id) else return false
+  now = new_plan else return false
+  current.guest_id is not none
+    and current.abandoned_by is none
+    and now.follows(old_plan else Plan {}, side)
 }
 
 fn cost_of(row: Private<Message>) -> Int {

@@ -2,7 +2,9 @@
 // would notice if a rule were weakened or removed.
 
 import time
+import ../share/ends { Ends }
 import ./bridge { built }
+import ./plan { Proposal }
 
 fn anns_game(guest_id: Text? = none, code: Str = "A") -> Game {
   Game { host_id: "ann", guest_id, spans: 3, invitation_code: code, hosted_at: Moment.epoch() }
@@ -134,6 +136,31 @@ test "a message needs a partner, and a game that hasn't been abandoned" {
   id = each("open", "full", "done", "left")
   expect is_allowed("ann", current => current.messages.put((id, 1), message_from(:west, id: id)))
     == (id == "full" or id == "done")
+}
+
+const low = Ends { west: 56, east: 40 }
+const high = Ends { west: 63, east: 45 }
+
+test "only a builder proposes, in their own name, and in a game that's under way" {
+  (user_id, id) = (each("ann", "bo", "cy"), each("open", "full", "done", "left", "unknown"))
+  proposed = Private(id, Plan { proposal: Proposal { side: :west, ends: low } })
+  expect is_allowed(user_id, current => current.plans.put(id, proposed))
+    == (user_id == "ann" and id == "full")
+}
+
+test "a target is what one builder proposed and the other agreed to" {
+  (game, proposed) = (anns_game("bo"), Plan { proposal: Proposal { side: :west, ends: low } })
+  expect may_change_plan("bo", game, proposed, Plan { target: low })
+  expect not may_change_plan("ann", game, proposed, Plan { target: low })
+  expect not may_change_plan("bo", game, proposed, Plan { target: high })
+  expect not may_change_plan("bo", game, Plan { target: low }, Plan { target: high })
+  expect not is_allowed("bo", current => current.plans.put("full", Private("full", Plan {
+    target: low,
+  })))
+
+  // Nor can he withdraw her proposal.
+  expect may_change_plan("ann", game, proposed, Plan {})
+  expect not may_change_plan("bo", game, proposed, each(some(Plan {}), none))
 }
 
 test "only its owner writes in a notebook" {

@@ -1,0 +1,149 @@
+import tasks
+import server/scenarios { TestClient, kill, start, stored_rows }
+import ../share/conversion { Noted }
+import ./account { joined, signed_in }
+import ./lobby
+import ./lobby { begin, begin_known_game }
+import ./main { play }
+import ./plan { Plan, Proposal }
+import ./playing
+import ./playing { play_round }
+
+with scenarios
+
+pub fn ends_at(west: Noted, east: Noted) -> Ends { Ends { west, east } }
+
+fn plan_of(builder: TestClient, id: Str) -> Plan { builder.send(Server.playing.board(id)).plan }
+
+pub fn agree_on(proposer: TestClient, partner: TestClient, id: Str, ends: Ends) {
+  proposer.send(Server.planning.propose(id, ends))
+  partner.send(Server.planning.agree(id, ends))
+}
+
+test "a proposal becomes the target only when the other builder agrees to those numbers" {
+  play(() => {
+    (ann, bo) = (joined("ann"), joined("bo"))
+    (id, first, second) = (begin_known_game(ann, bo), ends_at(56, 40), ends_at(57, 38))
+    ann.send(Server.planning.propose(id, first))
+    expect ann.send(Server.planning.agree(id, first)) fails e
+      and e.message.contains("Only your partner")
+    ann.send(Server.planning.propose(id, second))
+    for stale in [first, ends_at(57, 40), ends_at(56, 38)] {
+      expect bo.send(Server.planning.agree(id, stale)) fails e and e.message.contains("no longer")
+    }
+
+    play_round(ann, bo, id, 0, 0)
+    expect plan_of(bo, id) == Plan { proposal: Proposal { side: :west, ends: second } }
+    bo.send(Server.planning.agree(id, second))
+    expect plan_of(ann, id) == Plan { target: second }
+
+    bo.send(Server.planning.propose(id, first))
+    kill()
+    start([])
+    expect plan_of(ann, id)
+      == Plan { proposal: Proposal { side: :east, ends: first }, target: second }
+    ann.send(Server.planning.agree(id, first))
+    expect plan_of(bo, id) == Plan { target: first }
+    bo.send(Server.planning.drop_target(id, first))
+    expect plan_of(ann, id) == Plan {} and plan_of(bo, id) == Plan {}
+  })
+}
+
+test "only its proposer withdraws a proposal, and nobody withdraws or drops what they haven't seen" {
+  play(() => {
+    (ann, bo) = (joined("ann"), joined("bo"))
+    (id, target, proposed) = (begin(ann, bo), ends_at(56, 40), ends_at(57, 38))
+    agree_on(ann, bo, id, target)
+    expect ann.send(Server.planning.withdraw(id, target)) fails e
+      and e.message.contains("no longer")
+    for builder in [copy ann, copy bo] { builder.send(Server.planning.propose(id, proposed)) }
+    expect ann.send(Server.planning.withdraw(id, proposed)) fails e
+      and e.message.contains("Only your partner")
+    expect ann.send(Server.planning.drop_target(id, proposed)) fails e
+      and e.message.contains("has changed")
+    bo.send(Server.planning.withdraw(id, proposed))
+    expect plan_of(ann, id) == Plan { target }
+
+    bo.send(Server.planning.propose(id, proposed))
+    for builder in [copy ann, copy bo] { builder.send(Server.planning.drop_target(id, target)) }
+    expect plan_of(ann, id) == Plan { proposal: Proposal { side: :east, ends: proposed } }
+  })
+}
+
+test "any whole ends from 1 to 9,999 can be agreed, at no cost" {
+  play(() => {
+    (ann, bo) = (joined("ann"), joined("bo"))
+    id = begin(ann, bo)
+    spent = stored_rows("spending").map(row => row.value)
+    for end in ["0", "10000", "5.5", "5"] {
+      for ends in ["\"west\":{end},\"east\":40", "\"west\":56,\"east\":{end}"] {
+        reply = ann.post("/_calls/planning/propose", "\{\"id\":\"{id}\",\"ends\":\{{ends}\}\}")
+        expect reply.status() == if end == "5" { 200 } else { 400 }
+      }
+    }
+
+    agree_on(ann, bo, id, ends_at(9_999, 1))
+    expect plan_of(ann, id) == Plan { target: ends_at(9_999, 1) }
+    expect stored_rows("spending").map(row => row.value) == spent
+  })
+}
+
+// Each of these would work for one builder or the other, with 57 and 38 agreed and 56 and 40
+// proposed.
+fn expect_no_step(caller: TestClient, id: Str, reason: Str) {
+  for call in [
+    Server.planning.propose(id, ends_at(1, 1)),
+    Server.planning.agree(id, ends_at(56, 40)),
+    Server.planning.withdraw(id, ends_at(56, 40)),
+    Server.planning.drop_target(id, ends_at(57, 38)),
+  ] {
+    expect caller.send(call) fails e and e.message.contains(reason)
+  }
+}
+
+test "only its builders change a plan, and only while their game is under way" {
+  is_finished = each(true, false)
+  play(() => {
+    (ann, bo) = (joined("ann"), joined("bo"))
+    expect_no_step(ann, ann.send(Server.lobby.host(3)), "Wait for a partner")
+    id = begin(ann, bo)
+    agree_on(ann, bo, id, ends_at(57, 38))
+    ann.send(Server.planning.propose(id, ends_at(56, 40)))
+    earlier = plan_of(ann, id)
+    for stranger in [joined("mal"), signed_in("admin")] {
+      expect_no_step(stranger, id, "You have no such game.")
+      expect plan_of(stranger, id) fails e and e.kind is :not_found
+    }
+
+    if is_finished {
+      for _ in 0..3 { play_round(ann, bo, id, 0, 0) }
+      expect plan_of(ann, bo.send(Server.lobby.rematch(id, 3))) == Plan {}
+    } else {
+      bo.send(Server.playing.abandon(id))
+    }
+
+    for builder in [copy ann, copy bo] {
+      expect_no_step(builder, id, if is_finished { "finished" } else { "abandoned" })
+      expect plan_of(builder, id) == earlier
+    }
+  })
+}
+
+test "agreeing as the proposal is replaced never makes the new numbers the target" {
+  play(() => {
+    simulate(only: [], () => {
+      (ann, bo) = (joined("ann"), joined("bo"))
+      (id, first, second) = (begin(ann, bo), ends_at(56, 40), ends_at(57, 38))
+      ann.send(Server.planning.propose(id, first))
+      replies = tasks.map_index(2, i => match i {
+        0 => bo.post_call(Server.planning.agree(id, first))
+        else => ann.post_call(Server.planning.propose(id, second))
+      })
+
+      expect plan_of(bo, id) == Plan {
+        proposal: Proposal { side: :west, ends: second },
+        target: if replies[0].status() == 200 { first } else { none },
+      }
+    })
+  })
+}
