@@ -1,10 +1,13 @@
 import tasks
-import server/scenarios { TestClient, kill, start, stored_rows }
+import test_tabs { css }
+import server/scenarios { TestClient, becomes_true, kill, start, stored_rows, wait }
 import ../share/conversion { Noted }
+import ../share/terms { Side }
 import ./account { joined, signed_in }
 import ./lobby
 import ./lobby { begin, begin_known_game }
 import ./main { play }
+import ./notebook
 import ./plan { Plan, Proposal }
 import ./playing
 import ./playing { play_round }
@@ -145,5 +148,90 @@ test "agreeing as the proposal is replaced never makes the new numbers the targe
         target: if replies[0].status() == 200 { first } else { none },
       }
     })
+  })
+}
+
+// ## Through the page
+
+test "builders type a target, agree to it, replace it and drop it" with test_tabs {
+  play(() => {
+    (ann, bo) = (joined("ann"), joined("bo"))
+    id = begin_known_game(ann, bo)
+    (host, guest) = (ann.open_tab("/games/{id}"), bo.open_tab("/games/{id}"))
+    host.type("Your end, in herons", "57")
+
+    // A round that's built doesn't interrupt her.
+    play_round(ann, bo, id, 0, 0)
+    expect becomes_true(5s, () => host.is_visible("Round 3 of 5"))
+    host.type("bo's end, in oars", "38")
+    host.click("Propose")
+    expect host.is_visible("You propose 57 herons and 38 oars. It's up to bo to agree.")
+    expect becomes_true(5s, () => guest.is_visible("ann proposes 57 herons and 38 oars."))
+    expect not host.is_visible("Agree") and not guest.is_visible("Withdraw")
+    expect host.is_visible("You have no target.")
+    guest.click("Agree")
+
+    guest.type("ann's end, in herons", "56")
+    guest.type("Your end, in oars", "40")
+    guest.click("Propose")
+    expect becomes_true(5s, () => host.is_visible("bo proposes 56 herons and 40 oars."))
+    for tab in [copy host, copy guest] {
+      expect tab.is_visible("Your target is 57 herons and 38 oars.")
+    }
+
+    guest.click("Withdraw")
+    guest.click("Drop the target")
+    for tab in [copy host, copy guest] {
+      expect becomes_true(5s, () => tab.texts(css(".plan .lines")) == ["You have no target."])
+    }
+  })
+}
+
+test "an end that isn't a whole number from 1 to 9,999 isn't proposed" with test_tabs {
+  play(() => {
+    ann = joined("ann")
+    id = begin_known_game(ann, joined("bo"))
+    tab = ann.open_tab("/games/{id}")
+    tab.type("bo's end, in oars", "1")
+    for end in ["0", "10000", "10,000", "5.5", ""] {
+      tab.type("Your end, in herons", end)
+      tab.click("Propose")
+      expect tab.attribute("Your end, in herons", "aria-invalid") == "true"
+      expect plan_of(ann, id) == Plan {}
+    }
+
+    tab.type("Your end, in herons", "9,999")
+    tab.click("Propose")
+    expect tab.texts(css(".proposal b")) == ["9,999 herons and 1 oar"]
+  })
+}
+
+test "either builder proposes an ending with one press" with test_tabs {
+  side = each(Side.all)
+  play(() => {
+    builders = [joined("ann"), joined("bo")]
+    (id, builder) = (begin_known_game(builders[0], builders[1]), builders[Int(side)])
+    builder.send(Server.notebook.write(:mill, id, if side is :west { 11 } else { 16 }))
+    builder.send(Server.notebook.write_tip(id, 2, if side is :west { 35 } else { 62 }))
+    builder.open_tab("/games/{id}").click("Propose 56 herons and 40 oars")
+    expect plan_of(builder, id) == Plan { proposal: Proposal { side, ends: ends_at(56, 40) } }
+  })
+}
+
+test "agreeing on a screen that's out of date is refused" with test_tabs {
+  play(() => {
+    (ann, bo) = (joined("ann"), joined("bo"))
+    id = begin_known_game(ann, bo)
+    ann.send(Server.planning.propose(id, ends_at(56, 40)))
+    tab = bo.open_tab("/games/{id}")
+    tab.set_network(:late_request(2s))
+    tab.click("Agree")
+    ann.send(Server.planning.propose(id, ends_at(57, 38)))
+    expect becomes_true(
+      10s,
+      () => tab.has_text(css("body"), "Those numbers are no longer proposed."),
+    )
+    expect becomes_true(10s, () => tab.is_visible("ann proposes 57 herons and 38 oars."))
+    expect plan_of(ann, id).target is none
   })
 }

@@ -1,11 +1,20 @@
 // The notebook's list of the conversions that fit its readings, each with its best ending.
+import widgets/toasts
 import ../../share/conversion { Noted, Pair }
 import ../../share/ending
+import ../../share/ends { Ends }
 import ../../share/ratio
 import ../../share/sight { Sight }
+import ../../src/planning
 
-pub view ConversionList(sight: Sight, partner: Str, pairs: [Pair], partners_tip: Noted?) {
+pub view ConversionList(id: Text, sight: Sight, partner: Str, pairs: [Pair], partners_tip: Noted?) {
   live ratios = ratio.fitting(pairs)
+
+  // The proposal appears by the span buttons, which may be out of sight from here.
+  fn propose(ends: Ends) {
+    await Server.planning.propose(id, ends)
+    toasts.show("You proposed {ends.text(sight)}.")
+  }
 
   if @ratios.is_empty() {
     <p class="alert warning">"No conversion fits. Check the readings with {partner}."</p>
@@ -24,6 +33,11 @@ pub view ConversionList(sight: Sight, partner: Str, pairs: [Pair], partners_tip:
               </small>
             }
           </div>
+          if best?.ends is some(ends) {
+            <button class="small" aria-label="Propose {ends.text(sight)}" on.click={await propose(ends)}>
+              "Propose"
+            </button>
+          }
         </li>
       }
     </ul>

@@ -13,6 +13,7 @@ import ./invite_panel { InvitePanel }
 import ./layout { Shell }
 import ./notebook_panel { NotebookPanel }
 import ./own_half { OwnHalf }
+import ./plan_panel { PlanPanel }
 import ./rematch_panel { RematchPanel }
 import ./result_panel { Findings, ResultPanel }
 import ./span_panel { SpanPanel }
@@ -68,7 +69,10 @@ view Playing(board: Board, partner: Text, messages: [Message], notes: [Note], ti
     if board.reveal is some(shown) {
       <ResultPanel shown={shown} names={names_by_side(board, partner)}/>
     } else {
-      <SpanPanel key={@sight.round()} id={@id} sight={@sight} partner={partner}/>
+      <section class="card scene" aria-label="Your half of the bridge">
+        <SpanPanel key={@sight.round()} id={@id} sight={@sight} partner={partner}/>
+        <PlanPanel id={@id} sight={@sight} partner={partner} plan={board.plan}/>
+      </section>
     }
     <ChatPanel id={@id} sight={@sight} partner={partner} messages={messages}/>
     if board.reveal is some(shown) {

@@ -36,7 +36,7 @@ pub view NotebookPanel(id: Text, sight: Sight, partner: Str, notes: [Note], tip_
       on.write={Server.notebook.write_tip(id, sight.round(), value)}
     />
     if not @pairs.is_empty() {
-      <Converter sight={sight} partner={partner} pairs={@pairs} partners_tip={@partners_tip}/>
+      <Converter id={id} sight={sight} partner={partner} pairs={@pairs} partners_tip={@partners_tip}/>
     }
   </section>
 }
@@ -73,7 +73,7 @@ view NoteField(label: Str, saved: Noted?, on.write: Noted?) {
   </label>
 }
 
-view Converter(sight: Sight, partner: Str, pairs: [Pair], partners_tip: Noted?) {
+view Converter(id: Text, sight: Sight, partner: Str, pairs: [Pair], partners_tip: Noted?) {
   var count: Noted? = none
   live mine = sight.half.unit_name
   live theirs = sight.partner_unit_name
@@ -87,7 +87,7 @@ view Converter(sight: Sight, partner: Str, pairs: [Pair], partners_tip: Noted?) 
     if @count is some(count) and conversion.convert(pairs, count) is some(range) {
       <p class="answer">"That's " <b>{range.text()}</b> " {@mine.many}."</p>
     }
-    <ConversionList sight={sight} partner={partner} pairs={pairs} partners_tip={partners_tip}/>
+    <ConversionList id={id} sight={sight} partner={partner} pairs={pairs} partners_tip={partners_tip}/>
   } else {
     <p class="alert warning">
       "Those two readings can't both be right. Check them with {partner}."

@@ -10,55 +10,53 @@ pub view SpanPanel(id: Str, sight: Sight, partner: Str) {
   var chosen: Rise? = none
   live unit_name = sight.half.unit_name
 
-  <section class="card scene" aria-label="Your half of the bridge">
-    <OwnHalf sight={sight} plan={if sight.placed is none { @chosen } else { sight.placed }}/>
-    <div class="controls">
-      <header>
-        <h2>"Your tip is at " <b>{@unit_name.amount(sight.half.tip())}</b></h2>
-        <p class="status" class.success={sight.has_partner_placed} role="status">
-          if sight.has_partner_placed {
-            "{partner} has placed a span"
+  <OwnHalf sight={sight} plan={if sight.placed is none { @chosen } else { sight.placed }}/>
+  <div class="controls">
+    <header>
+      <h2>"Your tip is at " <b>{@unit_name.amount(sight.half.tip())}</b></h2>
+      <p class="status" class.success={sight.has_partner_placed} role="status">
+        if sight.has_partner_placed {
+          "{partner} has placed a span"
+        } else {
+          "{partner} is still choosing"
+        }
+      </p>
+    </header>
+    if sight.placed is some(rise) {
+      <div class="placed">
+        <p>"Your span {describe(rise, @unit_name)}. It's built when {partner} places theirs."</p>
+        <button on.click={await Server.playing.take_back(id, sight.round())}>
+          "Take it back"
+        </button>
+      </div>
+    } else {
+      <form
+        on.submit={
+          if @chosen is some(rise) { await Server.playing.place(id, sight.round(), rise) }
+        }
+      >
+        <RisePicker chosen={edit @chosen} unit_name={@unit_name}/>
+        <button class="primary" disabled={@chosen is none}>
+          if sight.round() == sight.spans {
+            "Place the last span"
           } else {
-            "{partner} is still choosing"
+            "Place span {sight.round()}"
           }
-        </p>
-      </header>
-      if sight.placed is some(rise) {
-        <div class="placed">
-          <p>"Your span {describe(rise, @unit_name)}. It's built when {partner} places theirs."</p>
-          <button on.click={await Server.playing.take_back(id, sight.round())}>
-            "Take it back"
-          </button>
-        </div>
-      } else {
-        <form
-          on.submit={
-            if @chosen is some(rise) { await Server.playing.place(id, sight.round(), rise) }
-          }
-        >
-          <RisePicker chosen={edit @chosen} unit_name={@unit_name}/>
-          <button class="primary" disabled={@chosen is none}>
-            if sight.round() == sight.spans {
-              "Place the last span"
-            } else {
-              "Place span {sight.round()}"
-            }
-          </button>
-        </form>
-      }
+        </button>
+      </form>
+    }
 
-      // The surveys may be out of sight below, and finishing the round would drop this suggestion.
-      // It goes last, so that it doesn't move the buttons when it appears.
-      if sight.partners_suggestion is some(landmark) {
-        <div class="nudge" role="status">
-          <p>"{partner} would like to survey the {landmark.name} this round."</p>
-          <button class="small" on.click={await Server.playing.survey(id, sight.round(), landmark)}>
-            "Survey it"
-          </button>
-        </div>
-      }
-    </div>
-  </section>
+    // The surveys may be out of sight below, and finishing the round would drop this suggestion.
+    // It goes last, so that it doesn't move the buttons when it appears.
+    if sight.partners_suggestion is some(landmark) {
+      <div class="nudge" role="status">
+        <p>"{partner} would like to survey the {landmark.name} this round."</p>
+        <button class="small" on.click={await Server.playing.survey(id, sight.round(), landmark)}>
+          "Survey it"
+        </button>
+      </div>
+    }
+  </div>
 }
 
 view RisePicker(edit chosen: Rise?, unit_name: UnitName) {
