@@ -1,9 +1,17 @@
 // Where the two halves might end, as in a notebook's ending, a proposal or a target.
 import ./conversion { Noted }
 import ./sight { Sight }
+import ./terms { Side }
 
 // Each is in its own builder's unit.
 pub data Ends { west: Noted, east: Noted }
+
+pub fn Ends.of(self, side: Side) -> Noted {
+  match side {
+    :west => @west
+    :east => @east
+  }
+}
 
 // As in "56 herons and 40 oars". The west end comes first, so that both builders say it alike.
 pub fn Ends.text(self, sight: Sight) -> Text {

@@ -43,6 +43,14 @@ pub fn Sight.is_finished(self) -> Bool { @half.rises.size == @spans }
 // How many units either builder can still go up or down. A span that's only placed still counts.
 pub fn Sight.reach(self) -> Int { steepest * (@spans - @half.rises.size) }
 
+// Whether this builder's half could still end at that height.
+pub fn Sight.can_reach(self, end: Int) -> Bool { (end - @half.tip()).abs() <= @reach() }
+
+// The same, once this round's span has been built with that rise.
+pub fn Sight.can_reach_after(self, rise: Rise, end: Int) -> Bool {
+  (end - @half.tip() - rise).abs() <= @reach() - steepest
+}
+
 pub fn Sight.unit_name(self, side: Side) -> UnitName {
   if side == @side { @half.unit_name } else { @partner_unit_name }
 }

@@ -13,7 +13,7 @@ import ./playing
 import ./playing { play_round }
 import ./chat
 import ./lobby
-import ./lobby { begin }
+import ./lobby { begin, begin_known_game }
 
 // This fails if a user can see or change what's another's, or use what's only for staff. It finds
 // each export by itself.
@@ -65,6 +65,24 @@ test "a builder can't tell what span their partner placed, or what they noted" w
 
     // Building the round mustn't tell him either.
     bo.send(Server.playing.place(id, 2, 0))
+  })
+}
+
+test "a builder can't tell that their partner has put the target out of reach" with scenarios {
+  set_time_limit(5m)
+  two_worlds.run(play, worlds => {
+    (ann, bo) = (joined("ann"), invited("bo").0)
+    (_, id) = (try_everything(ann, bo), begin_known_game(ann, bo))
+    agree_on(ann, bo, id, ends_at(56, 40))
+    for _ in 2..4 { play_round(ann, bo, id, 0, 0) }
+    _ = worlds.secretly_either(
+      owner: ann,
+      outsiders: [copy bo],
+      () => ann.post_call(Server.playing.place(id, 4, -3)),
+      () => ann.post_call(Server.playing.place(id, 4, -2)),
+    )
+
+    bo.send(Server.playing.place(id, 4, 2))
   })
 }
 

@@ -4,8 +4,8 @@ import calls
 import time
 import ./state { State }
 
-// These are roughly in bytes of memory. A game's cost covers its moves, its plan and both notebooks,
-// so that a builder who has run out can still finish it.
+// These are roughly in bytes of memory. A game's cost covers its moves, its plan and both
+// notebooks, so that a builder who has run out can still finish it.
 pub const daily_limit = 1_000_000
 pub const game_cost = 2_000
 

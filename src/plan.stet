@@ -1,4 +1,4 @@
-// Where two builders have said that they'll meet. It's only talk, so it knows nothing of the bridge.
+// Where two builders say that they'll meet. It's only talk, so it knows nothing of the bridge.
 must only panic explicitly
 
 import calls
@@ -18,13 +18,19 @@ pub fn Plan.propose(edit self, side: Side, ends: Ends) { @proposal = Proposal { 
 // This and the next two are given the numbers that their builder was shown, since a screen may be
 // behind.
 pub fn Plan.agree(edit self, side: Side, shown: Ends) {
-  if @proposer_of(shown) == side { fail calls.invalid("Only your partner can agree to your proposal.") }
+  if @proposer_of(shown) == side {
+    fail calls.invalid("Only your partner can agree to your proposal.")
+  }
+
   @target = shown
   @proposal = none
 }
 
 pub fn Plan.withdraw(edit self, side: Side, shown: Ends) {
-  if @proposer_of(shown) != side { fail calls.invalid("Only your partner can withdraw their proposal.") }
+  if @proposer_of(shown) != side {
+    fail calls.invalid("Only your partner can withdraw their proposal.")
+  }
+
   @proposal = none
 }
 
@@ -48,7 +54,9 @@ pub fn Plan.follows(self, earlier: Plan, mover: Side) -> Bool {
     earlier.proposal is some(agreed) and agreed.side != mover and agreed.ends == ends
   }
 
-  claim if result and @proposal is some(made) and @proposal != earlier.proposal { made.side == mover }
+  claim if result and @proposal is some(made) and @proposal != earlier.proposal {
+    made.side == mover
+  }
 
   is_partners = earlier.proposal?.side == mover.other()
   if is_partners and @proposal is none { return @target == earlier.proposal?.ends }

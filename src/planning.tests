@@ -1,9 +1,10 @@
 import tasks
-import test_tabs { css }
+import test_tabs { BrowserTab, css }
 import server/scenarios { TestClient, becomes_true, kill, start, stored_rows, wait }
 import ../share/conversion { Noted }
 import ../share/terms { Side }
 import ./account { joined, signed_in }
+import ./finish { coordinate, expect_true_levels, joints }
 import ./lobby
 import ./lobby { begin, begin_known_game }
 import ./main { play }
@@ -233,5 +234,71 @@ test "agreeing on a screen that's out of date is refused" with test_tabs {
     )
     expect becomes_true(10s, () => tab.is_visible("ann proposes 57 herons and 38 oars."))
     expect plan_of(ann, id).target is none
+  })
+}
+
+// ## Building toward it
+
+fn warnings(tab: BrowserTab) -> List<Text> { tab.texts(css(".controls .warning")) }
+
+test "a builder's picture marks their end, and they alone are warned about their reach"
+    with test_tabs {
+  play(() => {
+    (ann, bo) = (joined("ann"), joined("bo"))
+    id = begin_known_game(ann, bo)
+    agree_on(ann, bo, id, ends_at(56, 40))
+    for _ in 2..4 { play_round(ann, bo, id, 0, 0) }
+    (host, guest) = (ann.open_tab("/games/{id}"), bo.open_tab("/games/{id}"))
+    expect host.texts(css(".target text")) == ["56", "6 herons to go down"]
+    expect guest.texts(css(".target text")) == ["40", "5 oars to go up"]
+    expect host.name_of(css(".gorge")).ends_with("Target 56: 6 herons to go down")
+    ring_y = coordinate(host, ".target circle", "cy")
+    expect_true_levels(host, 56, ring_y, (ring_y - joints(host, "west")[0]) / 6.0)
+
+    host.click("Lower by 3")
+    expect warnings(host).is_empty()
+    host.click("Place span 4")
+    wait(5s)
+    had_she_kept_to_it = guest.screen()
+    host.click("Take it back")
+    host.click("Lower by 2")
+    expect warnings(host) == ["This span would put the target out of your reach."]
+    host.click("Place span 4")
+    host.reload()
+    expect warnings(host) == ["This span would put the target out of your reach."]
+    wait(5s)
+    expect guest.screen() == had_she_kept_to_it
+
+    bo.send(Server.playing.place(id, 4, 2))
+    expect becomes_true(5s, () => warnings(host) == ["The target is out of your reach."])
+    expect host.texts(css(".target text")) == ["56", "4 herons to go down"]
+    expect becomes_true(5s, () => guest.is_visible("Round 5 of 5")) and warnings(guest).is_empty()
+  })
+}
+
+test "a target that's far off is marked at the picture's edge, and leaves its scale alone"
+    with test_tabs {
+  play(() => {
+    (ann, bo) = (joined("ann"), joined("bo"))
+    id = begin_known_game(ann, bo)
+    (host, guest) = (ann.open_tab("/games/{id}"), bo.open_tab("/games/{id}"))
+    levels = host.texts(css(".level-label"))
+    ann.send(Server.planning.propose(id, ends_at(9_999, 1)))
+    wait(5s)
+    expect host.count(css(".target")) == 0 and warnings(host).is_empty()
+
+    bo.send(Server.planning.agree(id, ends_at(9_999, 1)))
+    wait(5s)
+    expect host.texts(css(".target text")) == ["9,999", "9,937 herons to go up"]
+    expect guest.texts(css(".target text")) == ["1", "34 oars to go down"]
+    expect host.count(css(".target .above")) == 1 and guest.count(css(".target .below")) == 1
+    expect host.texts(css(".level-label")) == levels
+    expect warnings(host) == ["The target is out of your reach."]
+      and warnings(guest) == warnings(host)
+
+    agree_on(ann, bo, id, ends_at(62, 47))
+    wait(5s)
+    expect host.texts(css(".target text")) == ["62", "You're level with the target"]
+    expect guest.count(css(".target circle")) == 1 and warnings(guest).is_empty()
   })
 }

@@ -25,16 +25,24 @@ pub view ConversionList(id: Text, sight: Sight, partner: Str, pairs: [Pair], par
         best = if partners_tip is some(tip) { ending.best(sight, tip, fit) } else { none }
         <li>
           <div>
-            <b>"{sight.half.unit_name.amount(fit.mine)} = {sight.partner_unit_name.amount(fit.theirs)}"</b>
+            <b>
+              "{sight.half.unit_name.amount(fit.mine)} = {sight.partner_unit_name.amount(fit.theirs)}"
+            </b>
             if best is some(found) {
               <small class="ending">
                 "End at {found.ends.text(sight)}: "
-                <span class.success={found.is_exact}>if found.is_exact { "exact" } else { "not exact" }</span>
+                <span class.success={found.is_exact}>
+                  if found.is_exact { "exact" } else { "not exact" }
+                </span>
               </small>
             }
           </div>
           if best?.ends is some(ends) {
-            <button class="small" aria-label="Propose {ends.text(sight)}" on.click={await propose(ends)}>
+            <button
+              class="small"
+              aria-label="Propose {ends.text(sight)}"
+              on.click={await propose(ends)}
+            >
               "Propose"
             </button>
           }

@@ -70,7 +70,13 @@ view Playing(board: Board, partner: Text, messages: [Message], notes: [Note], ti
       <ResultPanel shown={shown} names={names_by_side(board, partner)}/>
     } else {
       <section class="card scene" aria-label="Your half of the bridge">
-        <SpanPanel key={@sight.round()} id={@id} sight={@sight} partner={partner}/>
+        <SpanPanel
+          key={@sight.round()}
+          id={@id}
+          sight={@sight}
+          partner={partner}
+          target={board.plan.target?.of(@sight.side)}
+        />
         <PlanPanel id={@id} sight={@sight} partner={partner} plan={board.plan}/>
       </section>
     }

@@ -36,7 +36,13 @@ pub view NotebookPanel(id: Text, sight: Sight, partner: Str, notes: [Note], tip_
       on.write={Server.notebook.write_tip(id, sight.round(), value)}
     />
     if not @pairs.is_empty() {
-      <Converter id={id} sight={sight} partner={partner} pairs={@pairs} partners_tip={@partners_tip}/>
+      <Converter
+        id={id}
+        sight={sight}
+        partner={partner}
+        pairs={@pairs}
+        partners_tip={@partners_tip}
+      />
     }
   </section>
 }
@@ -87,7 +93,13 @@ view Converter(id: Text, sight: Sight, partner: Str, pairs: [Pair], partners_tip
     if @count is some(count) and conversion.convert(pairs, count) is some(range) {
       <p class="answer">"That's " <b>{range.text()}</b> " {@mine.many}."</p>
     }
-    <ConversionList id={id} sight={sight} partner={partner} pairs={pairs} partners_tip={partners_tip}/>
+    <ConversionList
+      id={id}
+      sight={sight}
+      partner={partner}
+      pairs={pairs}
+      partners_tip={partners_tip}
+    />
   } else {
     <p class="alert warning">
       "Those two readings can't both be right. Check them with {partner}."

@@ -1,6 +1,6 @@
 .plan, .lines { display: grid; grid-template-columns: minmax(0, 1fr); gap: .75rem }
 .plan { padding: 1rem 1.25rem 1.25rem; border-top: 1px solid var(--border) }
-p { margin: 0 }
+p { max-width: none; margin: 0 }
 
 .line { display: flex; flex-wrap: wrap; align-items: center; gap: .5rem .75rem }
 .line p { flex: 1 1 12rem }

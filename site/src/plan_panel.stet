@@ -51,7 +51,9 @@ view ProposalLine(id: Text, sight: Sight, partner: Str, proposal: Proposal) {
       <button class="small" on.click={await Server.planning.withdraw(id, @ends)}>"Withdraw"</button>
     } else {
       <p>"{partner} proposes " <b>{@ends.text(sight)}</b> "."</p>
-      <button class="small primary" on.click={await Server.planning.agree(id, @ends)}>"Agree"</button>
+      <button class="small primary" on.click={await Server.planning.agree(id, @ends)}>
+        "Agree"
+      </button>
     }
   </div>
 }

@@ -9,6 +9,7 @@ form, .placed { display: flex; flex-flow: row wrap; align-items: center; gap: .7
 .choices svg { width: 1.6rem; height: auto; stroke: currentColor; stroke-width: 2.5; stroke-linecap: round }
 form > .primary { flex: 1 1 9rem; align-self: stretch; min-height: 2.75rem; margin: 0 }
 .placed p, .nudge p { flex: 1 1 12rem; margin: 0 }
+.alert { max-width: none; margin: 0 }
 .nudge { display: flex; align-items: center; gap: .75rem; padding: .5rem .75rem; border-radius: var(--radius); background: color-mix(in srgb, var(--side) 10%, transparent) }
 
 /* The east half is built from right to left, so its slopes are mirrored. */

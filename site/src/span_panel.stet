@@ -1,16 +1,18 @@
 // The picture of a builder's half, and the controls for this round's span.
+import ../../share/conversion { Noted }
 import ../../share/sight { Sight }
 import ../../share/terms { Rise, UnitName, steepest }
 import ../../src/playing
 import ./own_half { OwnHalf }
 
 // Give this the round as its key, so that each round begins with nothing chosen. A double click
-// then can't place the next span too.
-pub view SpanPanel(id: Str, sight: Sight, partner: Str) {
+// then can't place the next span too. `target` is this builder's own end of it.
+pub view SpanPanel(id: Str, sight: Sight, partner: Str, target: Noted?) {
   var chosen: Rise? = none
   live unit_name = sight.half.unit_name
+  live planned = if sight.placed is none { @chosen } else { sight.placed }
 
-  <OwnHalf sight={sight} plan={if sight.placed is none { @chosen } else { sight.placed }}/>
+  <OwnHalf sight={sight} plan={@planned} target={target}/>
   <div class="controls">
     <header>
       <h2>"Your tip is at " <b>{@unit_name.amount(sight.half.tip())}</b></h2>
@@ -25,15 +27,11 @@ pub view SpanPanel(id: Str, sight: Sight, partner: Str) {
     if sight.placed is some(rise) {
       <div class="placed">
         <p>"Your span {describe(rise, @unit_name)}. It's built when {partner} places theirs."</p>
-        <button on.click={await Server.playing.take_back(id, sight.round())}>
-          "Take it back"
-        </button>
+        <button on.click={await Server.playing.take_back(id, sight.round())}>"Take it back"</button>
       </div>
     } else {
       <form
-        on.submit={
-          if @chosen is some(rise) { await Server.playing.place(id, sight.round(), rise) }
-        }
+        on.submit={if @chosen is some(rise) { await Server.playing.place(id, sight.round(), rise) }}
       >
         <RisePicker chosen={edit @chosen} unit_name={@unit_name}/>
         <button class="primary" disabled={@chosen is none}>
@@ -44,6 +42,14 @@ pub view SpanPanel(id: Str, sight: Sight, partner: Str) {
           }
         </button>
       </form>
+    }
+
+    if target is some(end) and not sight.can_reach(end) {
+      <p class="alert warning" role="alert">"The target is out of your reach."</p>
+    } else if target is some(end)
+        and @planned is some(rise)
+        and not sight.can_reach_after(rise, end) {
+      <p class="alert warning" role="alert">"This span would put the target out of your reach."</p>
     }
 
     // The surveys may be out of sight below, and finishing the round would drop this suggestion.
