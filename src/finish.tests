@@ -5,8 +5,10 @@ import json { Json }
 import test_tabs { BrowserTab, css }
 import server/scenarios { TestClient, becomes_true, stored_rows }
 import ./account { joined }
-import ./lobby { begin }
+import ./lobby { begin, begin_known_game }
 import ./main { play }
+import ./planning
+import ./planning { agree_on, ends_at }
 import ./playing
 import ./playing { play_round, sight_of }
 
@@ -156,5 +158,56 @@ test "an exact meeting is celebrated" {
     expect joints(tab, "west")[3] == joints(tab, "east")[3]
     expect tab.count(css(".pebble")) == 0 and tab.count(css(".flag")) == 1
     expect tab.is_visible("You built it without a single survey.")
+  })
+}
+
+// Builds the known game to 57 herons and 38 oars, which are 285 and 266 pebbles.
+fn miss_by_19(host: TestClient, guest: TestClient, id: Str) {
+  play_round(host, guest, id, -2, 0)
+  for _ in 3..=5 { play_round(host, guest, id, -1, 1) }
+}
+
+test "the target's true heights show whether the plan or the building missed" {
+  is_sound = each(false, true)
+  play(() => {
+    (ann, bo) = (joined("ann"), joined("bo"))
+    id = begin_known_game(ann, bo)
+    agree_on(ann, bo, id, if is_sound { ends_at(56, 40) } else { ends_at(57, 38) })
+    miss_by_19(ann, bo, id)
+    for tab in [ann.open_tab("/games/{id}"), bo.open_tab("/games/{id}")] {
+      expect tab.has_text(css(".outcome"), "You missed by 19 pebbles.")
+      if is_sound {
+        expect tab.is_visible("Your target, which was an exact meeting")
+        expect tab.texts(css(".target dd")) == ["56 herons, 280 pebbles", "40 oars, 280 pebbles"]
+      } else {
+        expect tab.is_visible("Your target, whose ends were 19 pebbles apart")
+        expect tab.texts(css(".target dd")) == ["57 herons, 285 pebbles", "38 oars, 266 pebbles"]
+      }
+
+      expect not tab.is_visible("Propose") and not tab.is_visible("Drop the target")
+    }
+  })
+}
+
+test "a proposal that wasn't agreed isn't shown as a target" {
+  play(() => {
+    (ann, bo) = (joined("ann"), joined("bo"))
+    id = begin_known_game(ann, bo)
+    ann.send(Server.planning.propose(id, ends_at(57, 38)))
+    miss_by_19(ann, bo, id)
+    expect not bo.open_tab("/games/{id}").has_text(css("main"), "target")
+  })
+}
+
+test "an abandoned game shows its target with no true height" {
+  play(() => {
+    (ann, bo) = (joined("ann"), joined("bo"))
+    id = begin_known_game(ann, bo)
+    agree_on(ann, bo, id, ends_at(57, 38))
+    bo.send(Server.playing.abandon(id))
+    tab = ann.open_tab("/games/{id}")
+    expect tab.is_visible("Your target was 57 herons and 38 oars.")
+    expect ["285", "266", "pebble"].all(secret => not tab.has_text(css("main"), secret))
+    expect tab.count(css("main button")) == 0
   })
 }

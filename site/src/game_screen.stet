@@ -45,6 +45,7 @@ view GameScreen(id: Text) at "/games/{id}" in Shell {
       />
       (some(partner), some(side)) => {
         <AbandonedHeader partner={partner} is_own_doing={side == @sight.side}/>
+        if @board.plan.target is some(target) { <p>"Your target was {target.text(@sight)}."</p> }
         <div class="panels">
           <div class="card scene"><OwnHalf sight={@sight}/></div>
           <ChatPanel id={id} sight={@sight} partner={partner} messages={@messages} is_open={false}/>
@@ -82,7 +83,7 @@ view Playing(board: Board, partner: Text, messages: [Message], notes: [Note], ti
     }
     <ChatPanel id={@id} sight={@sight} partner={partner} messages={messages}/>
     if board.reveal is some(shown) {
-      <Findings shown={shown}/>
+      <Findings shown={shown} target={board.plan.target}/>
       <RematchPanel board={board} partner={partner}/>
     } else {
       <SurveyPanel id={@id} sight={@sight} partner={partner}/>

@@ -7,3 +7,4 @@
 dl { display: block; margin: 0 }
 dt { color: var(--muted-foreground); font-size: .875rem }
 dd { margin: 0 0 .875rem; font-weight: 600 }
+dd:has(+ dd) { margin: 0 }

@@ -1,5 +1,6 @@
 // The finish: both halves at true scale, the miss, and what had been secret.
 import extra/zoomable { Zoomable }
+import ../../share/ends { Ends }
 import ../../share/reveal { Measure, Reveal }
 import ../../share/terms { Side }
 import ./verdict { pebbles }
@@ -21,7 +22,7 @@ pub view ResultPanel(shown: Reveal, names: [Text]) {
   </section>
 }
 
-pub view Findings(shown: Reveal) {
+pub view Findings(shown: Reveal, target: Ends?) {
   <section class="card findings">
     <div class="stack"><h2>"The middle, close up"</h2><CloseUp shown={shown}/></div>
     <div class="stack">
@@ -31,6 +32,7 @@ pub view Findings(shown: Reveal) {
         <dd>
           "{shown.west.half.unit_name.amount(shown.east.unit)} = {shown.east.half.unit_name.amount(shown.west.unit)}"
         </dd>
+        if target is some(ends) { <TrueTarget shown={shown} ends={ends}/> }
         if shown.miss > 0 {
           <dt>"The nearest exact meeting"</dt>
           <dd>{describe(shown, shown.nearest_meeting)}</dd>
@@ -43,6 +45,23 @@ pub view Findings(shown: Reveal) {
       if shown.surveys.is_empty() { <p class="muted">"You built it without a single survey."</p> }
     </div>
   </section>
+}
+
+view TrueTarget(shown: Reveal, ends: Ends) {
+  live west = ends.west * shown.west.unit
+  live east = ends.east * shown.east.unit
+
+  <div class="target">
+    <dt>
+      if @west == @east {
+        "Your target, which was an exact meeting"
+      } else {
+        "Your target, whose ends were {pebbles((@west - @east).abs())} apart"
+      }
+    </dt>
+    <dd>"{shown.west.half.unit_name.amount(ends.west)}, {pebbles(@west)}"</dd>
+    <dd>"{shown.east.half.unit_name.amount(ends.east)}, {pebbles(@east)}"</dd>
+  </div>
 }
 
 // As in "139 pebbles: 27 herons, 19 oars".
