@@ -132,7 +132,9 @@ test "both halves are drawn at one true scale" {
     }
 
     expect_true_levels(tab, true_heights[0], drawn[0], per_pebble)
-    expect tab.texts(css("text.figure")) == ["{true_heights[0]}", "{true_heights[4]}"]
+    expect tab.texts(css("text.figure"))
+      == [0, 4, 3, 7].map(joint => "{true_heights[joint]}")
+        + ["Miss: {(true_heights[3] - true_heights[7]).abs()}"]
 
     // Both tips are in the middle, and the miss is marked from one to the other.
     expect true_heights[3] != true_heights[7]
@@ -157,6 +159,7 @@ test "an exact meeting is celebrated" {
     )
     expect joints(tab, "west")[3] == joints(tab, "east")[3]
     expect tab.count(css(".pebble")) == 0 and tab.count(css(".flag")) == 1
+    expect tab.texts(css(".miss-label")) == ["Miss: 0"]
     expect tab.is_visible("You built it without a single survey.")
   })
 }
@@ -209,5 +212,26 @@ test "an abandoned game shows its target with no true height" {
     expect tab.is_visible("Your target was 57 herons and 38 oars.")
     expect ["285", "266", "pebble"].all(secret => not tab.has_text(css("main"), secret))
     expect tab.count(css("main button")) == 0
+  })
+}
+
+test "the main picture labels both tips and the miss, and on a phone no button covers it" {
+  play(() => {
+    (ann, bo) = (joined("ann"), joined("bo"))
+    id = begin_known_game(ann, bo)
+    miss_by_19(ann, bo, id)
+    for tab in [ann.open_tab("/games/{id}"), bo.open_tab("/games/{id}")] {
+      tab.resize(390, 800)
+      labels = css(".tip text, .miss-label text")
+      expect tab.texts(labels) == ["285", "266", "Miss: 19"]
+      boxes = tab.bounding_boxes(labels)
+      expect boxes.all(one => boxes.count(other => one.overlaps(other)) == 1)
+
+      (picture, buttons) =
+        (tab.bounding_box(css(".gorge")), tab.bounding_boxes(css(".scene button")))
+      expect buttons.size == 3 and buttons.all(button => not button.overlaps(picture))
+      tab.click("Zoom in")
+      expect becomes_true(5s, () => tab.bounding_box(css(".gorge")).width > 1.9 * picture.width)
+    }
   })
 }

@@ -1,3 +1,6 @@
+/* Below the picture, the buttons can't cover the bridge at any width or zoom. */
+.scene :global(.zoomable-buttons) { position: static; width: fit-content; margin: .5rem auto 0 }
+
 .legend { display: flex; justify-content: space-between; gap: 1rem; padding: .875rem 1.25rem }
 .legend p { display: grid; margin: 0; overflow-wrap: anywhere }
 .legend .east { text-align: end }

@@ -1,5 +1,6 @@
 .caption { fill: var(--foreground); opacity: .7; font-size: .9em; font-style: italic; text-anchor: middle }
 .miss { stroke: var(--foreground); stroke-width: 2; stroke-dasharray: 3 3 }
+.leader { stroke: var(--side); stroke-width: 1 }
 .pole { stroke: var(--foreground); stroke-width: 2.5; stroke-linecap: round }
 .cloth { fill: #e9b021 }
 

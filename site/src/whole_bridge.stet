@@ -1,6 +1,7 @@
 // The pictures of a finished bridge, in which both halves share one scale of pebbles.
 import ../../share/reveal { Reveal, TrueHalf }
 import ../../share/terms { Side }
+import ./geometry
 import ./geometry { Arm, Scale }
 import ./gorge { Cliff, Figure, Gorge, Levels, Spans }
 import ./verdict { pebbles }
@@ -13,7 +14,7 @@ pub view WholeBridge(shown: Reveal) {
       <Cliff side={side} edge={112.0} y={@scale.y(shown.of(side).heights()[0])}/>
     }
     <Levels scale={@scale} x={22.0}/>
-    <text class="caption" x="400" y="26">"True heights, in pebbles above the river"</text>
+    <text class="caption" x="400" y="410">"True heights, in pebbles above the river"</text>
     for side in Side.all {
       arm = Arm { side, spans: shown.west.half.rises.size, edge: 112.0, middle: 400.0 }
       heights = shown.of(side).heights()
@@ -29,6 +30,20 @@ pub view WholeBridge(shown: Reveal) {
     } else {
       <line class="miss" x1="400" x2="400" y1={west_y} y2={east_y}/>
     }
+
+    // Each tip is labeled above its last span, clear of any flag, and the miss below them both.
+    for side in Side.all {
+      built = shown.of(side)
+      x = geometry.mirrored(side, if shown.miss == 0 { 338.0 } else { 362.0 })
+      y = @scale.y(max(built.tip(), built.heights()[built.half.rises.size - 1]))
+      <g class="tip {side.name}">
+        <path class="leader" d="M{(x + 400.0) / 2.0} {y - 12.0}L400 {@scale.y(built.tip()) - 4.0}"/>
+        <Figure x={x} y={y} text="{built.tip()}" is_main={true}/>
+      </g>
+    }
+    <g class="miss-label">
+      <Figure x={400.0} y={max(west_y, east_y) + 68.0} text="Miss: {shown.miss}"/>
+    </g>
   </Gorge>
 }
 
