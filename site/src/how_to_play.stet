@@ -26,10 +26,24 @@ pub view HowToPlay() {
       </p>
     </li>
     <li>
+      <Icon name={icons.notebook_pen}/>
+      <h3>"Note what you're told"</h3>
+      <p>
+        "Note your partner's readings, and your private notebook lists every conversion that fits. Note their tip each round too, and it shows the best ending for each."
+      </p>
+    </li>
+    <li>
+      <Icon name={icons.target}/>
+      <h3>"Agree on a target"</h3>
+      <p>
+        "Propose an ending, or type an end height for each of you. If your partner agrees, your picture marks your end, and you alone are warned if it's slipping out of reach. A target is only talk: it's never checked, it binds no span, and either of you can drop it."
+      </p>
+    </li>
+    <li>
       <Icon name={icons.flag}/>
       <h3>"Meet in the middle"</h3>
       <p>
-        "After the last span, you see both halves at true scale. Every game is dealt so that you can meet exactly."
+        "After the last span, you see both halves at true scale, and your target's true heights. Every game is dealt so that you can meet exactly."
       </p>
     </li>
   </ol>
