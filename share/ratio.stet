@@ -35,7 +35,12 @@ fn Ratio.has_units(self) -> Bool {
 }
 
 // Only the units' ratio decides whether they fit, so this takes them to be as small as it allows.
-fn Ratio.explains(self, pairs: [Pair]) -> Bool { pairs.all(pair => pair.fits(@theirs, @mine)) }
+fn Ratio.explains(self, pairs: [Pair]) -> Bool {
+  pairs.all(pair => {
+    (my_foot, their_foot) = (pair.mine * @theirs, pair.theirs * @mine)
+    my_foot < their_foot + @mine and their_foot < my_foot + @theirs
+  })
+}
 
 // Every Term divides this, so ranks are compared with no rounding.
 const common_multiple = 2_520

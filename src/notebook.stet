@@ -47,6 +47,8 @@ export query tip(user: User, db: State, id: Text) -> Noted? {
 
   seat = access.seat(db, user, id)
   note = try access.own(user, try db.tip_notes.get((user.id, seat.id)))
+  prove db.tip_notes.row((user.id, id))
+    == Private(user.id, TipNote { round: note.round, heard: note.heard })
   if note.round == seat.sight(db).round() { note.heard } else { none }
 }
 

@@ -2,7 +2,10 @@
 // keep all of the store's rules and all of the secrets, so those proofs aren't enough.
 // Nothing calls this code. main.stet imports it so that it's proved.
 import server/backend { User }
+import ../share/ends { Ends }
 import ../share/terms { Landmark, Rise }
+import ./plan { Plan, Proposal }
+import ./planning
 import ./playing
 import ./playing { Board }
 import ./state { State }
@@ -45,6 +48,59 @@ pub fn a_survey_is_taken(edit db: State, user: User, id: Text, landmark: Landmar
   } else {
     after.own_suggestion == landmark and after.surveys_left() == before.surveys_left()
   }
+}
+
+// A builder can propose any ends, exactly when the game is under way. Any target stands.
+pub fn a_target_is_proposed(edit db: State, user: User, id: Text, ends: Ends) -> Bool
+    fails nothing {
+  claim result
+
+  board = playing.board(user, db, id) catch _ { return true }
+  planning.propose(user, edit db, id, ends) catch _ { return not is_under_way(board) }
+  after = playing.board(user, db, id).plan catch _ { return false }
+  is_under_way(board)
+    and after
+      == Plan { proposal: Proposal { side: board.sight.side, ends }, target: board.plan.target }
+}
+
+// Agreeing works exactly when the partner is proposing the numbers that were shown, and makes those
+// the target.
+pub fn a_target_is_agreed(edit db: State, user: User, id: Text, shown: Ends) -> Bool fails nothing {
+  claim result
+
+  board = playing.board(user, db, id) catch _ { return true }
+  is_on_offer = is_under_way(board)
+    and board.plan.proposal == Proposal { side: board.sight.side.other(), ends: shown }
+  planning.agree(user, edit db, id, shown) catch _ { return not is_on_offer }
+  after = playing.board(user, db, id).plan catch _ { return false }
+  is_on_offer and after == Plan { target: shown }
+}
+
+// Only its proposer can withdraw a proposal, and that leaves the target alone.
+pub fn a_proposal_is_withdrawn(edit db: State, user: User, id: Text, shown: Ends) -> Bool
+    fails nothing {
+  claim result
+
+  board = playing.board(user, db, id) catch _ { return true }
+  is_own = is_under_way(board)
+    and board.plan.proposal == Proposal { side: board.sight.side, ends: shown }
+  planning.withdraw(user, edit db, id, shown) catch _ { return not is_own }
+  after = playing.board(user, db, id).plan catch _ { return false }
+  is_own and after == Plan { target: board.plan.target }
+}
+
+// Either builder can drop the target, and that leaves the proposal alone.
+pub fn a_target_is_dropped(edit db: State, user: User, id: Text, shown: Ends) -> Bool
+    fails nothing {
+  claim result
+
+  board = playing.board(user, db, id) catch _ { return true }
+  planning.drop_target(user, edit db, id, shown) catch _ {
+    return not is_under_way(board) or board.plan.target != shown
+  }
+
+  after = playing.board(user, db, id).plan catch _ { return false }
+  after == Plan { proposal: board.plan.proposal }
 }
 
 // Both builders get a board, from opposite banks, which says truly whether the game is under way.

@@ -4,12 +4,14 @@
 import server/backend { Now, User }
 import server/private_rows { Private }
 import ../share/conversion { Noted }
+import ../share/ends { Ends }
 import ../share/terms { Landmark, Rise, Side }
 import ./bridge { Bridge }
 import ./chat
 import ./chat { MessageText }
 import ./lobby
 import ./notebook
+import ./planning
 import ./playing
 import ./state { State }
 
@@ -73,6 +75,12 @@ pub fn notes_is_blind(worlds: Worlds, id: Text) -> ProofOnly<Bool> fails nothing
   claim result
 
   worlds.answer_alike(db => notebook.notes(worlds.user, db, id))
+}
+
+pub fn tip_is_blind(worlds: Worlds, id: Text) -> ProofOnly<Bool> fails nothing {
+  claim result
+
+  worlds.answer_alike(db => notebook.tip(worlds.user, db, id))
 }
 
 // ## Mutations
@@ -159,6 +167,48 @@ pub fn write_is_blind(
   claim result
 
   worlds.change_alike((edit db) => notebook.write(worlds.user, edit db, landmark, id, heard))
+}
+
+pub fn write_tip_is_blind(worlds: Worlds, id: Text, round: Int, heard: Noted?) -> ProofOnly<Bool>
+    fails nothing {
+  claim result
+
+  alike =
+    worlds.change_alike((edit db) => notebook.write_tip(worlds.user, edit db, id, round, heard))
+  prove alike by { cases id == worlds.id }
+  alike
+}
+
+pub fn propose_is_blind(worlds: Worlds, id: Text, ends: Ends) -> ProofOnly<Bool> fails nothing {
+  claim result
+
+  alike = worlds.change_alike((edit db) => planning.propose(worlds.user, edit db, id, ends))
+  prove alike by { cases id == worlds.id }
+  alike
+}
+
+pub fn agree_is_blind(worlds: Worlds, id: Text, ends: Ends) -> ProofOnly<Bool> fails nothing {
+  claim result
+
+  alike = worlds.change_alike((edit db) => planning.agree(worlds.user, edit db, id, ends))
+  prove alike by { cases id == worlds.id }
+  alike
+}
+
+pub fn withdraw_is_blind(worlds: Worlds, id: Text, ends: Ends) -> ProofOnly<Bool> fails nothing {
+  claim result
+
+  alike = worlds.change_alike((edit db) => planning.withdraw(worlds.user, edit db, id, ends))
+  prove alike by { cases id == worlds.id }
+  alike
+}
+
+pub fn drop_target_is_blind(worlds: Worlds, id: Text, ends: Ends) -> ProofOnly<Bool> fails nothing {
+  claim result
+
+  alike = worlds.change_alike((edit db) => planning.drop_target(worlds.user, edit db, id, ends))
+  prove alike by { cases id == worlds.id }
+  alike
 }
 
 // ## Moves
