@@ -97,7 +97,7 @@ pub proof fn shared_range_has_the_truth(
 }
 
 // Whether units of these sizes could give both readings of one height.
-spec fn Pair.fits(self, my_unit: Int, their_unit: Int) -> Bool {
+pub spec fn Pair.fits(self, my_unit: Int, their_unit: Int) -> Bool {
   my_unit >= 1
     and their_unit >= 1
     and @mine * my_unit < (@theirs + 1) * their_unit

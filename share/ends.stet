@@ -7,6 +7,8 @@ import ./terms { Side }
 pub data Ends { west: Noted, east: Noted }
 
 pub fn Ends.of(self, side: Side) -> Noted {
+  claim result == if side is :west { @west } else { @east }
+
   match side {
     :west => @west
     :east => @east

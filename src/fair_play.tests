@@ -1,7 +1,10 @@
 // An exact meeting is always possible, but that's no use unless builders can find it. Here two of
 // them pool what they see, and reason from that alone.
+import ../share/conversion { Pair }
+import ../share/ending
+import ../share/ratio
 import ../share/sight { Sight }
-import ../share/terms { Landmark, Rise, Spans }
+import ../share/terms { Landmark, Rise, Side, Spans }
 import ./bridge { Bridge, agree }
 import ./deal
 import ./hints { many_deals }
@@ -121,4 +124,48 @@ test "veterans meet in about half their games with no survey, and nine in ten wi
     exact_meetings(spans, [:mill, :tower], (west, east) => head_for_likeliest(seen, west, east))
   expect 40 <= with_none <= 64
   expect 80 <= with_two <= 98
+}
+
+// The notebook's proofs start from right notes. This takes them from real games instead.
+test "with right notes, the true conversion is listed, and its ending is the least miss that's left" {
+  spans: Spans = each(3, 5, 8)
+  side = each(Side.all)
+  for _ in 0..100 {
+    dealt = deal.draw(spans)
+    var bridge = Bridge(dealt)
+    planned_in = 1 + Random.below(spans)
+    for round in 1..=planned_in {
+      landmark = Landmark.all[Random.below(4)]
+      if bridge.sight(side).prospect(landmark) is :open { agree(edit bridge, landmark) }
+      if round == planned_in { break }
+      for mover in Side.all { bridge.place(mover, round, Random.below(7) - 3) }
+    }
+
+    (own, partners) = (bridge.sight(side), bridge.sight(side.other()))
+    pairs = List.filled_by(own.readings.size, i => {
+      Pair { mine: own.readings[i].height, theirs: partners.readings[i].height }
+    })
+
+    (my_unit, their_unit) = (dealt.bank(side).unit, dealt.bank(side.other()).unit)
+    truths = ratio.fitting(pairs).filter(it => it.mine * my_unit == it.theirs * their_unit)
+    expect truths.size == 1
+    best = ending.best(own, partners.half.tip(), truths[0]) else panic("there's an ending")
+
+    var misses = List<Int>()
+    reach = 3 * (spans - planned_in + 1)
+    for my_end in own.half.tip() - reach..=own.half.tip() + reach {
+      for their_end in partners.half.tip() - reach..=partners.half.tip() + reach {
+        misses.push((my_end * my_unit - their_end * their_unit).abs())
+      }
+    }
+
+    for round in planned_in..=spans {
+      for mover in Side.all {
+        way = best.ends.of(mover) - bridge.sight(mover).half.tip()
+        bridge.place(mover, round, way.clamp(-3, 3))
+      }
+    }
+
+    expect bridge.reveal()?.miss == misses.min() and best.is_exact == misses.has(0)
+  }
 }
