@@ -1,7 +1,7 @@
 # Notes
 
 ## Open questions
-None.
+- Should "Fill in Bo's numbers" also give numbers that Bo hasn't sent? The ticket can be read that way, though in each of its cases he has sent them. It would break the rule that I'm never shown my partner's bank, spans or readings unless they tell me, and the ticket doesn't lift that rule. So a press fills in only what he has sent, and says what's missing.
 
 ## Rules that must always hold
 Who may see and do what:
@@ -9,11 +9,11 @@ Who may see and do what:
 - Anyone who is signed in can host a game, and chooses how many spans each builder gets.
 - Whoever has a game's invitation can see who is hosting and the number of spans, and can take the free seat. A game has two builders, who are different people, and nobody loses their seat.
 - Only its two builders can see a game, play it, or read and write its messages, its proposal and its target. Staff and admins look after accounts, and see no more of a game than a stranger does.
-- Only I can read or change my notebook.
+- Only I can read or change my notebook, and my partner can't tell whether I've pressed the button that fills it in.
 
 Secrets:
 - Until the bridge is finished, I'm never shown a true height, the size of either unit, my partner's bank, their spans or their readings. They can tell me whatever they like.
-- Until then, conversions, endings, targets and warnings tell me no more than follows from my own numbers, my notes, and what my partner chose to tell me.
+- Until then, filled-in notes, conversions, endings, targets and warnings tell me no more than follows from my own numbers, my notes, and what my partner chose to tell me.
 - At the finish, we both see both halves at true scale, and the same miss. Abandoning isn't a finish, so an abandoned game never shows a true height.
 
 The deal:
@@ -31,6 +31,7 @@ Playing:
 
 Planning:
 - If my notes are right, the true conversion is listed, and nothing that we can still build misses by less than its ending.
+- Filling in my partner's numbers gives just the conversions and endings that typing the same numbers would.
 - We have a target only if one of us proposed those two numbers and the other agreed to them.
 - A target is only talk. It's never checked against the truth, never restricts a span, and costs no allowance.
 - Neither the proposal nor the target changes after the finish or abandoning. A rematch starts with neither.
@@ -46,10 +47,14 @@ Planning:
 - A game's two surveys are shared. One costs neither a message nor a span, and messages are never rationed by round.
 - A survey is spent only when one builder suggests a landmark and the other agrees. A suggestion lapses when the round is built, or when either builder suggests another landmark. There's at most one survey in a round, and a landmark is surveyed only once.
 - Taller landmarks come out of the mist in later rounds, and the tallest only in the last.
-- The notebook works only from what I type into it. It never says whether my partner really read that, only that two surveys contradict each other or that no conversion fits. Either way it tells me to check the readings.
+- The notebook works only from what I type or fill into it. It never says whether my partner really read that, only that two surveys contradict each other or that no conversion fits. Either way it tells me to check the readings.
 - Noted readings, noted tips and all ends are whole numbers from 1 to 9,999. Typing anything else in a note rubs it out.
 - Once I've noted a reading, the notebook lists every conversion that fits, as well as its range. One fits if two different units of 3 to 9 pebbles, in that ratio, could give both readings of each noted survey. Nothing else about the deal is used. Each is given once, in lowest terms, with my unit first, in rising order of the first number divided by the second.
 - I can note my partner's tip in any round, even before a survey. The note lapses when that round is built, and one that arrives later is refused.
+- While the game is under way, even before a survey, my notebook has a button such as "Fill in Bo's numbers". A press notes the tip that my partner last sent in this round, and the reading that they last sent of each survey that we've taken. Those replace what I had, and are then ordinary notes. Nothing is filled in until I press, and a press sends no message.
+- A number counts as sent if it's in a message of theirs that's word for word what "Send my height" or "Send mill reading" writes, in their unit. It's never checked against the truth, so a typed one counts too. A message belongs to the round in which it arrived, and a reading from a round before its survey doesn't count.
+- Where my partner hasn't sent a number, a press leaves that note as it was, and tells me what's missing.
+- A press is refused, and changes no note, if its round has since been built, or the game is finished or abandoned.
 - With a noted tip, each conversion shows its best ending, and whether that's exact. We can each move 3 units for every span not yet built, placed or not. Best means the smallest miss by that conversion, then the fewest units for whoever has more to go, then the lowest west end, then the lowest east end.
 - An ending, a proposal or a target is an end for each builder, in that builder's unit. We both see the west end first.
 - While the game is under way, either of us can propose a target, by typing it or from an ending. There's one proposal at a time, and it lasts across rounds. A new one replaces it, even with the same numbers, so proposing is never agreeing.
@@ -58,7 +63,7 @@ Planning:
 - My picture marks my end of our target, and says how far up or down I have to go. An end that's too far off to draw is marked at the picture's edge. I alone am warned if it's out of my reach, or if the span that I've chosen or placed would put it out of reach.
 - The finish shows our target, if we had one, with each end's true height. An abandoned game shows it without them. Neither shows a proposal that wasn't agreed.
 - A message has up to 500 characters, and a game up to 1,000 messages. Builders can go on talking after the finish. The form sends one at a time, and one that's entered while another is on its way is quoted in a notice instead.
-- Each day, by UTC, an account has an allowance of 1,000,000 for what it adds. Dealing a game costs 2,000, even if it's canceled, and a message costs 100 and its size in bytes. That's enough for 100 games and 5,000 ordinary messages. Joining, moves, notes and targets are free.
+- Each day, by UTC, an account has an allowance of 1,000,000 for what it adds. Dealing a game costs 2,000, even if it's canceled, and a message costs 100 and its size in bytes. That's enough for 100 games and 5,000 ordinary messages. Joining, moves, notes, filling them in and targets are free.
 - Anyone may create an account, and a game that has begun is kept for good, though someone with a few hundred accounts could fill a small server.
 - A host can have ten games waiting for a partner, and can cancel one until someone joins. An invitation doesn't expire.
 - Either builder can abandon a game before the finish. Its messages can still be read, but nobody can add to them.
