@@ -1,5 +1,6 @@
 // The builders' conversation.
 import icons { Icon }
+import ../../share/phrase { Subject }
 import ../../share/sight { Sight }
 import ../../src/chat
 import ../../src/chat { Message, MessageText }
@@ -85,10 +86,10 @@ view MessageForm(partner: Str, on.send: MessageText) {
 fn phrases(sight: Sight) -> List<(Text, MessageText)> {
   unit_name = sight.half.unit_name
   var found = List<(Text, MessageText)>()
-  found.push(("Send my height", "My tip is at {unit_name.amount(sight.half.tip())}."))
+  found.push(("Send my height", Subject.tip.sentence(unit_name, sight.half.tip())))
   for reading in sight.readings {
-    name = reading.landmark.name
-    found.push(("Send {name} reading", "I make the {name} {unit_name.amount(reading.height)}."))
+    text = Subject.reading(reading.landmark).sentence(unit_name, reading.height)
+    found.push(("Send {reading.landmark.name} reading", text))
   }
 
   found
