@@ -6,11 +6,12 @@ import ../share/terms { Landmark }
 import ./account { joined, signed_in }
 import ./main { play }
 import ./notebook
+import ./notebook { begin_with_numbers_sent }
 import ./people { invited }
 import ./planning
 import ./planning { agree_on, ends_at }
 import ./playing
-import ./playing { play_round }
+import ./playing { play_round, sight_of }
 import ./chat
 import ./lobby
 import ./lobby { begin, begin_known_game }
@@ -100,6 +101,19 @@ test "a builder can't tell what their partner noted as their tip" with scenarios
   })
 }
 
+test "a builder can't tell whether their partner has filled in their numbers" with scenarios {
+  set_time_limit(5m)
+  two_worlds.run(play, worlds => {
+    (ann, bo) = (joined("ann"), invited("bo").0)
+    (_, id) = (try_everything(ann, bo), begin_with_numbers_sent(ann, bo))
+    _ = worlds.secretly(
+      owner: ann,
+      outsiders: [bo, anonymous()],
+      () => ann.post_call(Server.notebook.fill_in(id, 2)),
+    )
+  })
+}
+
 test "not even an admin can tell what two builders say" with scenarios {
   set_time_limit(5m)
   two_worlds.run(play, worlds => {
@@ -167,6 +181,7 @@ pub fn try_everything(host: TestClient, guest: TestClient) -> Text {
   _ = guest.send(Server.lobby.rematch(finished_id, 3))
   id = begin(host, guest)
   guest.send(Server.notebook.write_tip(id, 1, 35))
+  _ = guest.send(Server.notebook.fill_in(id, 1))
   guest.send(Server.playing.take_back(id, 1))
   guest.send(Server.playing.survey(id, 1, :willow))
   guest.send(Server.playing.withdraw_suggestion(id, 1))
@@ -187,6 +202,8 @@ fn play_games(host: TestClient, guest: TestClient, name: Str) {
   guest.send(Server.chat.send(id, "Hello from {name}"))
   guest.send(Server.notebook.write(:mill, id, 12))
   guest.send(Server.notebook.write_tip(id, 3, 35))
+  host.send(Server.chat.send(id, "My tip is at 36 {sight_of(host, id).half.unit_name.many}."))
+  _ = guest.send(Server.notebook.fill_in(id, 3))
   guest.send(Server.playing.place(id, 3, 2))
   guest.send(Server.playing.take_back(id, 3))
   for landmark in Landmark.all { guest.send(Server.playing.survey(id, 3, landmark)) }

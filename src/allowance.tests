@@ -8,6 +8,7 @@ import ./lobby
 import ./lobby { begin, code_of }
 import ./main { play }
 import ./notebook
+import ./notebook { begin_with_numbers_sent, saved_notes }
 import ./playing { play_round, sight_of }
 
 with scenarios
@@ -73,6 +74,25 @@ test "someone who has run out can still finish their game, and starts afresh the
     move_clock(1h)
     ann.send(Server.chat.send(id, largest_message()))
     _ = ann.send(Server.lobby.rematch(id, 3))
+  })
+}
+
+test "someone who has run out can still fill in their partner's numbers, which sends no message" {
+  set_time_limit(2m)
+  play(() => {
+    (ann, bo) = (joined("ann"), joined("bo"))
+    (id, other_id) = (begin_with_numbers_sent(ann, bo), begin(ann, bo))
+    _ = flood_with_messages(ann, other_id)
+    loop {
+      ann.send(Server.chat.send(other_id, "!")) catch _ { break }
+    }
+
+    expect ann.send(Server.chat.send(id, "!")) fails e and e.message.contains("today's limit")
+
+    ann.send(Server.playing.place(id, 2, -2))
+    _ = ann.send(Server.notebook.fill_in(id, 2))
+    expect saved_notes(ann, id) == ["mill 11", "tip 35"]
+    expect bo.send(Server.chat.messages(id)).size == 4
   })
 }
 

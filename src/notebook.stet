@@ -1,11 +1,17 @@
 // A builder's own notes of what their partner says of a survey, or of their tip. The server keeps
-// what's typed, and never checks it against the truth, since that would give the truth away.
+// what's typed or filled in, and never checks it against the truth, since that would give the truth
+// away.
 import calls
 import server/backend { User }
 import server/private_rows { Private }
 import ../share/conversion { Noted }
+import ../share/phrase { Subject }
+import ../share/sight { Sight }
 import ../share/terms { Landmark }
 import ./access
+import ./access { Seat }
+import ./chat
+import ./chat { Message }
 import ./state { State, TipNote }
 
 pub data Note { landmark: Landmark, heard: Noted }
@@ -55,15 +61,52 @@ export query tip(user: User, db: State, id: Text) -> Noted? {
 // With none for `heard`, this rubs the note out. `round` is the one that the builder was looking
 // at.
 export mutation write_tip(user: User, edit db: State, id: Text, round: Int, heard: Noted?) {
-  seat = access.seat(db, user, id)
-  seat.check_under_way(db)
-  if round != seat.sight(db).round() {
-    fail calls.invalid("That round is over, so your partner's tip may have moved.")
-  }
-
+  check_round(access.seat(db, user, id), db, round)
   if heard is some(height) {
     db.tip_notes.put((user.id, id), Private(user.id, TipNote { round, heard: height }))
   } else {
     db.tip_notes.remove((user.id, id))
   }
+}
+
+fn check_round(seat: Seat, db: State, round: Int) {
+  seat.check_under_way(db)
+  if round != seat.sight(db).round() {
+    fail calls.invalid("That round is over, so your partner's tip may have moved.")
+  }
+}
+
+// Notes the partner's tip and readings, as if they'd been typed. They come from the partner's
+// messages and not from the bridge, since it's for the partner to choose what to tell. Returns what
+// they haven't sent, whose notes stay as they were.
+export mutation fill_in(user: User, edit db: State, id: Text, round: Int) -> List<Subject> {
+  seat = access.seat(db, user, id)
+  check_round(seat, db, round)
+  (sight, messages) = (seat.sight(db), chat.messages(user, db, id))
+  var unsent = List<Subject>()
+  if last_sent(messages, sight, :tip, round) is some(height) {
+    write_tip(user, edit db, id, round, height)
+  } else {
+    unsent.push(:tip)
+  }
+
+  for reading in sight.readings {
+    if last_sent(messages, sight, :reading(reading.landmark), reading.round) is some(height) {
+      write(user, edit db, reading.landmark, id, height)
+    } else {
+      unsent.push(:reading(reading.landmark))
+    }
+  }
+
+  unsent
+}
+
+// The last height that the partner gave for a subject, in `first_round` or since.
+fn last_sent(messages: [Message], sight: Sight, subject: Subject, first_round: Int) -> Noted? {
+  for message in reverse messages {
+    if message.side == sight.side or message.round < first_round { continue }
+    if subject.height_in(sight.partner_unit_name, message.text) is some(height) { return height }
+  }
+
+  none
 }

@@ -1,8 +1,11 @@
+import tasks
 import test_tabs { BrowserTab, css }
 import server/scenarios { TestClient, becomes_true, kill, start, wait }
 import ../share/conversion
 import ../share/conversion { Pair }
-import ./account { joined }
+import ./account { joined, signed_in }
+import ./chat
+import ./chat { MessageText }
 import ./lobby { begin, begin_known_game }
 import ./main { play }
 import ./playing
@@ -267,5 +270,136 @@ test "when no exact meeting is in reach, the ending is the nearest miss" with te
     tab.click("Raise by 3")
     tab.click("Place the last span")
     expect endings(tab) == [nearest, nearest]
+  })
+}
+
+// ## Filling in
+
+pub fn say(builder: TestClient, id: Str, texts: [MessageText]) {
+  for text in texts { builder.send(Server.chat.send(id, text)) }
+}
+
+// Returns the id of the known game, once both builders have sent their height and mill reading.
+pub fn begin_with_numbers_sent(ann: TestClient, bo: TestClient) -> Text {
+  id = begin_known_game(ann, bo)
+  say(ann, id, ["My tip is at 62 herons.", "I make the mill 16 herons."])
+  say(bo, id, ["My tip is at 35 oars.", "I make the mill 11 oars."])
+  id
+}
+
+// All of a builder's notes, as in ["mill 11", "tip 35"].
+pub fn saved_notes(builder: TestClient, id: Str) -> List<Text> {
+  var found = builder.send(Server.notebook.notes(id)).map(it => "{it.landmark.name} {it.heard}")
+  if builder.send(Server.notebook.tip(id)) is some(height) { found.push("tip {height}") }
+  found
+}
+
+test "a number that the partner hasn't sent isn't filled in, and its note stays" {
+  play(() => {
+    (ann, bo) = (joined("ann"), joined("bo"))
+    id = begin_known_game(ann, bo)
+    expect ann.send(Server.notebook.fill_in(id, 2)) == [:tip, :reading(:mill)]
+    expect saved_notes(ann, id).is_empty()
+
+    // Neither her own words count, nor his in another game or another unit.
+    say(ann, id, ["My tip is at 35 oars.", "I make the mill 11 oars."])
+    _ = begin_with_numbers_sent(ann, bo)
+    say(bo, id, ["I make the mill 16 herons.", "About 35"])
+    ann.send(Server.notebook.write(:mill, id, 8))
+    ann.send(Server.notebook.write_tip(id, 2, 53))
+    expect ann.send(Server.notebook.fill_in(id, 2)) == [:tip, :reading(:mill)]
+    expect saved_notes(ann, id) == ["mill 8", "tip 53"]
+
+    say(bo, id, ["My tip is at 35 oars."])
+    expect ann.send(Server.notebook.fill_in(id, 2)) == [:reading(:mill)]
+    expect saved_notes(ann, id) == ["mill 8", "tip 35"]
+  })
+}
+
+test "a tip from an earlier round isn't filled in, nor a reading from before its survey" {
+  play(() => {
+    (ann, bo) = (joined("ann"), joined("bo"))
+    id = begin_with_numbers_sent(ann, bo)
+    say(bo, id, ["I make the tower 20 oars."])
+    expect ann.send(Server.notebook.fill_in(id, 2)).is_empty()
+    expect saved_notes(ann, id) == ["mill 11", "tip 35"]
+
+    play_round(ann, bo, id, -2, 2)
+    for builder in [copy ann, copy bo] { builder.send(Server.playing.survey(id, 3, :tower)) }
+    ann.send(Server.notebook.write(:mill, id, none))
+    expect ann.send(Server.notebook.fill_in(id, 3)) == [:tip, :reading(:tower)]
+    expect saved_notes(ann, id) == ["mill 11"]
+  })
+}
+
+test "what the partner said last is filled in, true or not" {
+  play(() => {
+    (ann, bo) = (joined("ann"), joined("bo"))
+    id = begin_with_numbers_sent(ann, bo)
+    say(bo, id, ["My tip is at 99 oars.", "I make the mill 1 oar.", "My tip is at 0 oars."])
+    expect ann.send(Server.notebook.fill_in(id, 2)).is_empty()
+    expect saved_notes(ann, id) == ["mill 1", "tip 99"] and saved_notes(bo, id).is_empty()
+  })
+}
+
+type Ending = round_built | finished | abandoned
+
+test "filling in is refused once its round is built or the game is over, and changes no note" {
+  ending = each(Ending.all)
+  play(() => {
+    (ann, bo) = (joined("ann"), joined("bo"))
+    id = begin_with_numbers_sent(ann, bo)
+    (round, why) = match ending {
+      :round_built => {
+        play_round(ann, bo, id, -2, 2)
+        (2, "That round is over")
+      }
+      :finished => {
+        for _ in 2..=5 { play_round(ann, bo, id, 0, 0) }
+        (6, "already finished")
+      }
+      :abandoned => {
+        bo.send(Server.playing.abandon(id))
+        (2, "has been abandoned")
+      }
+    }
+
+    for asked in [2, round] {
+      expect ann.send(Server.notebook.fill_in(id, asked)) fails e and e.message.contains(why)
+    }
+
+    expect saved_notes(ann, id).is_empty()
+  })
+}
+
+test "a stranger or an admin can't fill in, and nor can a host who has no partner" {
+  play(() => {
+    ann = joined("ann")
+    id = begin_with_numbers_sent(ann, joined("bo"))
+    for stranger in [joined("mal"), signed_in("admin")] {
+      expect stranger.send(Server.notebook.fill_in(id, 2)) fails e and e.kind is :not_found
+    }
+
+    alone = Server.notebook.fill_in(ann.send(Server.lobby.host(3)), 1)
+    expect ann.send(alone) fails e and e.message.contains("Wait for a partner")
+  })
+}
+
+test "filling in while the round is being built notes all or nothing, and no tip outlasts it" {
+  play(() => {
+    simulate(only: [], () => {
+      (ann, bo) = (joined("ann"), joined("bo"))
+      id = begin_with_numbers_sent(ann, bo)
+      ann.send(Server.playing.place(id, 2, -2))
+      replies = tasks.map_index(3, i => match i {
+        0 => ann.post_call(Server.notebook.fill_in(id, 2))
+        1 => bo.post_call(Server.notebook.fill_in(id, 2))
+        else => bo.post_call(Server.playing.place(id, 2, 2))
+      })
+
+      expect sight_of(ann, id).round() == 3
+      expect saved_notes(ann, id) == if replies[0].status() == 200 { ["mill 11"] } else { [] }
+      expect saved_notes(bo, id) == if replies[1].status() == 200 { ["mill 16"] } else { [] }
+    })
   })
 }

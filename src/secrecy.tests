@@ -8,6 +8,7 @@ import ../share/conversion { Noted }
 import ../share/terms { Landmark, Side }
 import ./access { try_everything }
 import ./account { joined, signed_in }
+import ./chat
 import ./deal
 import ./deal { Deal }
 import ./lobby
@@ -134,6 +135,11 @@ test "no route tells a builder anything of the deal but their own numbers" with 
     builder.send(Server.notebook.write(:mill, id, first.deal.reading(side.other(), :mill)))
     true_tip = first.deal.bank(side.other()).height + if side is :west { -4 } else { 2 }
     builder.send(Server.notebook.write_tip(id, 3, Noted.of(true_tip)))
+
+    // The partner has sent only their tip, which is true of just one of the deals.
+    unit_name = first.deal.bank(side.other()).unit_name
+    partner.send(Server.chat.send(id, "My tip is at {unit_name.amount(true_tip)}."))
+    _ = builder.send(Server.notebook.fill_in(id, 3))
     builder.send(Server.playing.place(id, 3, 0))
     if stage is :abandoned { partner.send(Server.playing.abandon(id)) }
   })
