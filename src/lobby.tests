@@ -293,6 +293,7 @@ test "a visitor can read the rules, and a builder can open them during a game" w
     tab.click("How to play")
     expect tab.is_visible("Build one span a round")
     expect tab.is_visible("Note what you're told") and tab.is_visible("Agree on a target")
+    expect tab.has_text(css(".steps"), "press the notebook's “Fill in” button")
     tab.click("Close")
     expect not tab.is_visible("Build one span a round")
   })

@@ -403,3 +403,160 @@ test "filling in while the round is being built notes all or nothing, and no tip
     })
   })
 }
+
+// ## The button that fills in
+
+const fill_in_bos = "Fill in bo's numbers"
+
+// What each of the notebook's notes shows, with the tip last.
+fn fields(tab: BrowserTab, partner: Str, landmarks: [Landmark], round: Int) -> List<Text> {
+  landmarks.map(landmark => tab.value("{partner}'s {landmark.name} reading"))
+    + [tab.value("{partner}'s tip in round {round}")]
+}
+
+test "one press fills in the partner's numbers, round after round, and they see nothing of it"
+    with test_tabs {
+  set_time_limit(2m)
+  play(() => {
+    (ann, bo) = (joined("ann"), joined("bo"))
+    id = begin_known_game(ann, bo)
+    (host, guest) = (ann.open_tab("/games/{id}"), bo.open_tab("/games/{id}"))
+    for tab in [copy host, copy guest] {
+      tab.click("Send my height")
+      tab.click("Send mill reading")
+    }
+
+    wait(5s)
+    expect fields(host, "bo", [:mill], 2) == ["", ""] and conversions(host).is_empty()
+    before = guest.screen()
+    host.click(fill_in_bos)
+    wait(1s)
+    (first, second) = ("End at 56 herons and 40 oars: exact", "End at 57 herons and 38 oars: exact")
+    expect fields(host, "bo", [:mill], 2) == ["11", "35"] and host.count(css(".toast")) == 0
+    expect conversions(host) == ["7 herons = 5 oars", "3 herons = 2 oars"]
+    expect endings(host) == [first, second]
+    wait(5s)
+    expect guest.screen() == before and fields(guest, "ann", [:mill], 2) == ["", ""]
+
+    guest.click("Fill in ann's numbers")
+    wait(1s)
+    expect fields(guest, "ann", [:mill], 2) == ["16", "62"] and endings(guest) == [second, first]
+
+    play_round(ann, bo, id, -2, 2)
+    wait(5s)
+    expect fields(host, "bo", [:mill], 3) == ["11", ""]
+    for builder in [copy ann, copy bo] { builder.send(Server.playing.survey(id, 3, :tower)) }
+    wait(5s)
+    guest.click("Send my height")
+    guest.click("Send tower reading")
+    wait(5s)
+    host.click(fill_in_bos)
+    wait(1s)
+    expect fields(host, "bo", [:mill, :tower], 3) == ["11", "19", "37"]
+    expect conversions(host) == ["7 herons = 5 oars"] and endings(host) == [first]
+  })
+}
+
+test "a press replaces what was typed, even if that's still being saved, and leaves ordinary notes"
+    with test_tabs {
+  set_time_limit(2m)
+  (typed, is_late) = each(("53", false), ("53", true), ("12345", false))
+  play(() => {
+    ann = joined("ann")
+    id = begin_with_numbers_sent(ann, joined("bo"))
+    tab = ann.open_tab("/games/{id}")
+    tab.type("bo's mill reading", "8")
+    if is_late {
+      tab.set_network(:late_request(10s), only: "/_calls/notebook/write_tip")
+    }
+
+    tab.type("bo's tip in round 2", typed)
+    for _ in 0..2 {
+      tab.click(fill_in_bos)
+      wait(20s)
+      expect fields(tab, "bo", [:mill], 2) == ["11", "35"]
+    }
+
+    tab.reload()
+    expect fields(tab, "bo", [:mill], 2) == ["11", "35"]
+    tab.type("bo's tip in round 2", "36")
+    wait(20s)
+    tab.reload()
+    expect fields(tab, "bo", [:mill], 2) == ["11", "36"]
+    kill()
+    start([])
+    tab.reload()
+    expect fields(tab, "bo", [:mill], 2) == ["11", "36"]
+    tab.type("bo's mill reading", "")
+    wait(20s)
+    expect saved_notes(ann, id) == ["tip 36"]
+  })
+}
+
+test "the button is there before a survey, and says what the partner hasn't sent" with test_tabs {
+  play(() => {
+    (ann, bo) = (joined("ann"), joined("bo"))
+    id = begin(ann, bo)
+    (host, guest) = (ann.open_tab("/games/{id}"), bo.open_tab("/games/{id}"))
+    host.click(fill_in_bos)
+    expect becomes_true(1s, () => host.is_visible("bo hasn't sent this round's height yet."))
+    expect fields(host, "bo", [], 1) == [""]
+
+    guest.click("Send my height")
+    wait(1s)
+    host.click(fill_in_bos)
+    wait(1s)
+    expect fields(host, "bo", [], 1) == ["{sight_of(bo, id).half.bank}"]
+
+    for builder in [copy ann, copy bo] { builder.send(Server.playing.survey(id, 1, :mill)) }
+    play_round(ann, bo, id, 0, 0)
+    wait(10s)
+    host.click(fill_in_bos)
+    missing = "bo hasn't sent this round's height or their mill reading yet."
+    expect becomes_true(1s, () => host.is_visible(missing))
+    expect fields(host, "bo", [:mill], 2) == ["", ""]
+  })
+}
+
+test "a press that arrives too late is refused, and the button goes when the game is over"
+    with test_tabs {
+  set_time_limit(2m)
+  ending = each(Ending.all)
+  play(() => {
+    (ann, bo) = (joined("ann"), joined("bo"))
+    id = begin_with_numbers_sent(ann, bo)
+    ann.send(Server.playing.place(id, 2, -2))
+    tab = ann.open_tab("/games/{id}")
+    tab.set_network(:late_request(10s), only: "/_calls/notebook/fill_in")
+    tab.click(fill_in_bos)
+    bo.send(Server.playing.place(id, 2, 2))
+    why = match ending {
+      :round_built => "That round is over, so your partner's tip may have moved."
+      :finished => {
+        for _ in 3..=5 { play_round(ann, bo, id, 0, 0) }
+        "This bridge is already finished."
+      }
+      :abandoned => {
+        bo.send(Server.playing.abandon(id))
+        "This game has been abandoned."
+      }
+    }
+
+    expect becomes_true(20s, () => tab.is_visible(why))
+    wait(20s)
+    expect saved_notes(ann, id).is_empty()
+    expect tab.is_visible(fill_in_bos) == (ending is :round_built)
+    if ending is :round_built { expect fields(tab, "bo", [:mill], 3) == ["", ""] }
+  })
+}
+
+test "on a phone, the button has room for a long name" with test_tabs {
+  play(() => {
+    // The address that `joined` makes can't be longer.
+    (ann, name) = (joined("ann"), "w".repeat(64))
+    tab = ann.open_tab("/games/{begin(ann, joined(name))}")
+    tab.resize(360, 800)
+    expect tab.is_visible("Fill in {name}'s numbers")
+    expect not tab.overflows_horizontally(css("html, .notebook, .notebook button"))
+  })
+}

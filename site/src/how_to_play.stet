@@ -29,7 +29,7 @@ pub view HowToPlay() {
       <Icon name={icons.notebook_pen}/>
       <h3>"Note what you're told"</h3>
       <p>
-        "Note your partner's readings, and your private notebook lists every conversion that fits. Note their tip each round too, and it shows the best ending for each."
+        "Note your partner's readings, and your private notebook lists every conversion that fits. Note their tip each round too, and it shows the best ending for each. To save typing, press the notebook's “Fill in” button, which notes the height and readings that they've sent with the buttons under your messages."
       </p>
     </li>
     <li>

@@ -1,6 +1,8 @@
 // A builder's private notebook, which turns pairs of readings into what the conversion could be.
+import widgets/toasts
 import ../../share/conversion
 import ../../share/conversion { Noted, Pair }
+import ../../share/phrase { Subject }
 import ../../share/sight { Sight }
 import ../../share/terms { Landmark }
 import ../../src/notebook
@@ -15,6 +17,13 @@ pub view NotebookPanel(id: Text, sight: Sight, partner: Str, notes: [Note], tip_
 
   live partners_tip = heard_tip(id, sight.round(), tip_note)
 
+  fn fill_in() {
+    unsent = await Server.notebook.fill_in(id, sight.round())
+    if not unsent.is_empty() {
+      toasts.show("{partner} hasn't sent {unsent.map(describe).join(" or ")} yet.")
+    }
+  }
+
   <section class="card stack notebook">
     <header><h2>"Notebook"</h2><span class="badge">"Only you see this"</span></header>
     if sight.readings.is_empty() {
@@ -22,6 +31,7 @@ pub view NotebookPanel(id: Text, sight: Sight, partner: Str, notes: [Note], tip_
         "Take a survey, and ask {partner} what they read. Note it here, and you'll see how your two units compare."
       </p>
     }
+    <button class="fill-in" on.click={await fill_in()}>"Fill in {partner}'s numbers"</button>
     for reading in sight.readings key reading.landmark {
       <NoteField
         label="{partner}'s {reading.landmark.name} reading"
@@ -45,6 +55,13 @@ pub view NotebookPanel(id: Text, sight: Sight, partner: Str, notes: [Note], tip_
       />
     }
   </section>
+}
+
+fn describe(subject: Subject) -> Text {
+  match subject {
+    :tip => "this round's height"
+    :reading(landmark) => "their {landmark.name} reading"
+  }
 }
 
 // A note shows as soon as it's typed, while it's still being saved.
