@@ -3,6 +3,7 @@ import test_tabs { BrowserTab, css }
 import server/scenarios { TestClient, becomes_true, kill, start, wait }
 import ../share/conversion
 import ../share/conversion { Pair }
+import ../share/terms { UnitName }
 import ./account { joined, signed_in }
 import ./chat
 import ./chat { MessageText }
@@ -270,6 +271,40 @@ test "when no exact meeting is in reach, the ending is the nearest miss" with te
     tab.click("Raise by 3")
     tab.click("Place the last span")
     expect endings(tab) == [nearest, nearest]
+  })
+}
+
+test "each ending is shown in full, clear of its button, on a phone and on a desktop"
+    with test_tabs {
+  set_time_limit(2m)
+  (west, east) = each((UnitName.heron, UnitName.oar), (:barrel, :fiddle))
+  play(() => {
+    (ann, bo) = (joined("ann"), joined("bo"))
+    id = begin_known_game(ann, bo, west: west, east: east)
+    say(bo, id, ["I make the mill 11 {east.many}."])
+    for _ in 2..5 { play_round(ann, bo, id, 0, 0) }
+    say(bo, id, ["My tip is at 35 {east.many}."])
+    tab = ann.open_tab("/games/{id}")
+    tab.click(fill_in_bos)
+    wait(1s)
+    nearest = "End at 59 {west.many} and 38 {east.many}: not exact"
+    for width in [360, 390, 1_280] {
+      tab.resize(width, 800)
+      expect endings(tab) == [nearest, nearest]
+      expect not tab.overflows_horizontally(
+        css("html, .conversions, .conversions :is(li, div, small)")
+      )
+
+      // The last words are inside the ending's box, so it isn't cut off at the bottom either.
+      boxes = tab.bounding_boxes(css(".ending"))
+      last_words = tab.bounding_boxes(css(".ending span"))
+      buttons = tab.bounding_boxes(css(".conversions button"))
+      for row in 0..2 {
+        (box, words) = (boxes[row], last_words[row])
+        expect words.x + words.width <= box.x + box.width <= buttons[row].x
+        expect words.y + words.height <= box.y + box.height
+      }
+    }
   })
 }
 
