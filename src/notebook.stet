@@ -4,6 +4,7 @@
 import calls
 import server/backend { User }
 import server/private_rows { Private }
+import server/store
 import ../share/conversion { Noted }
 import ../share/phrase { Subject }
 import ../share/sight { Sight }
@@ -83,16 +84,45 @@ export mutation fill_in(user: User, edit db: State, id: Text, round: Int) -> Lis
   seat = access.seat(db, user, id)
   check_round(seat, db, round)
   (sight, messages) = (seat.sight(db), chat.messages(user, db, id))
-  var unsent = List<Subject>()
-  if last_sent(messages, sight, :tip, round) is some(height) {
-    write_tip(user, edit db, id, round, height)
-  } else {
-    unsent.push(:tip)
+  unsent = fill_in_readings(edit db.notes, user, id, sight, messages)
+  height = last_sent(messages, sight, :tip) else return [Subject.tip] + unsent
+  write_tip(user, edit db, id, round, height)
+  unsent
+}
+
+// Returns the readings that haven't been sent. This isn't given the bridges, so it can't look in
+// one.
+fn fill_in_readings(
+  edit saved: store.Table<(Text, Text, Text), Private<Noted>>,
+  user: User,
+  id: Text,
+  sight: Sight,
+  messages: [Message],
+) -> List<Subject> {
+  claim every reading in sight.readings {
+    if last_sent(messages, sight, :reading(reading.landmark)) is some(height) {
+      saved.row((user.id, id, reading.landmark.name)) == Private(user.id, height)
+    }
   }
 
-  for reading in sight.readings {
-    if last_sent(messages, sight, :reading(reading.landmark), reading.round) is some(height) {
-      write(user, edit db, reading.landmark, id, height)
+  // No other note changes.
+  claim every key: (Text, Text, Text) {
+    identical(saved.row(key), (old saved).row(key)) or any reading in sight.readings {
+      key == (user.id, id, reading.landmark.name)
+        and last_sent(messages, sight, :reading(reading.landmark)) is not none
+    }
+  }
+
+  var unsent = List<Subject>()
+  for done, reading in sight.readings {
+    invariant every earlier in sight.readings[..done] {
+      if last_sent(messages, sight, :reading(earlier.landmark)) is some(height) {
+        saved.row((user.id, id, earlier.landmark.name)) == Private(user.id, height)
+      }
+    }
+
+    if last_sent(messages, sight, :reading(reading.landmark)) is some(height) {
+      saved.put((user.id, id, Text(reading.landmark.name)), Private(user.id, height))
     } else {
       unsent.push(:reading(reading.landmark))
     }
@@ -101,12 +131,44 @@ export mutation fill_in(user: User, edit db: State, id: Text, round: Int) -> Lis
   unsent
 }
 
-// The last height that the partner gave for a subject, in `first_round` or since.
-fn last_sent(messages: [Message], sight: Sight, subject: Subject, first_round: Int) -> Noted? {
+// The last height that the partner gave for their tip in this round, or for a landmark since the
+// round of its survey.
+pub fn last_sent(messages: [Message], sight: Sight, subject: Subject) -> Noted? {
+  first_round = match subject {
+    :tip => sight.round()
+    :reading(landmark) => try sight.readings.first_where(it => it.landmark == landmark)?.round
+  }
+
+  last_sent_since(first_round, messages, sight, subject)
+}
+
+fn last_sent_since(
+  first_round: Int,
+  messages: [Message],
+  sight: Sight,
+  subject: Subject,
+) -> Noted? {
+  // The partner said just that, and has given no other height for it since.
+  claim match result {
+    some(height) => any i, message in messages {
+      message.side != sight.side
+        and message.round >= first_round
+        and message.text == subject.sentence(sight.partner_unit_name, height)
+        and every j in i + 1..messages.size { not gives(messages[j], sight, subject, first_round) }
+    }
+    none => every message in messages { not gives(message, sight, subject, first_round) }
+  }
+
   for message in reverse messages {
     if message.side == sight.side or message.round < first_round { continue }
     if subject.height_in(sight.partner_unit_name, message.text) is some(height) { return height }
   }
 
   none
+}
+
+spec fn gives(message: Message, sight: Sight, subject: Subject, first_round: Int) -> Bool {
+  message.side != sight.side
+    and message.round >= first_round
+    and subject.height_in(sight.partner_unit_name, message.text) is not none
 }

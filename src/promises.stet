@@ -4,6 +4,9 @@
 import server/backend { User }
 import ../share/ends { Ends }
 import ../share/terms { Landmark, Rise }
+import ./chat
+import ./chat { Message }
+import ./notebook
 import ./plan { Plan, Proposal }
 import ./planning
 import ./playing
@@ -101,6 +104,53 @@ pub fn a_target_is_dropped(edit db: State, user: User, id: Text, shown: Ends) ->
 
   after = playing.board(user, db, id).plan catch _ { return false }
   after == Plan { proposal: board.plan.proposal }
+}
+
+// Filling in works exactly for the round that's under way, and a refusal changes nothing. It leaves
+// the tip's note, and any landmark's, just as typing what the partner last sent would. If they sent
+// nothing, that's as it was.
+pub fn filling_in_is_typing(
+  edit db: State,
+  user: User,
+  id: Text,
+  round: Int,
+  landmark: Landmark,
+) -> ProofOnly<Bool> fails nothing {
+  claim result
+
+  board = playing.board(user, db, id) catch _ { return proof_only(true) }
+  messages = chat.messages(user, db, id) catch _ { return proof_only(false) }
+  is_open = is_under_way(board) and round == board.sight.round()
+  before = copy db
+  _ = notebook.fill_in(user, edit db, id, round) catch _ {
+    return proof_only(not is_open and identical(db, before))
+  }
+
+  typed = after_typing(before, user, board, messages, landmark) catch _ { return proof_only(false) }
+  key = (user.id, id, Text(landmark.name))
+  proof_only(
+    is_open
+      and identical(db.tip_notes.row((user.id, id)), typed.tip_notes.row((user.id, id)))
+      and identical(db.notes.row(key), typed.notes.row(key))
+  )
+}
+
+fn after_typing(
+  take db: State,
+  user: User,
+  board: Board,
+  messages: [Message],
+  landmark: Landmark,
+) -> State {
+  if notebook.last_sent(messages, board.sight, :tip) is some(height) {
+    notebook.write_tip(user, edit db, board.id, board.sight.round(), height)
+  }
+
+  if notebook.last_sent(messages, board.sight, :reading(landmark)) is some(height) {
+    notebook.write(user, edit db, landmark, board.id, height)
+  }
+
+  db
 }
 
 // Both builders get a board, from opposite banks, which says truly whether the game is under way.

@@ -179,6 +179,14 @@ pub fn write_tip_is_blind(worlds: Worlds, id: Text, round: Int, heard: Noted?) -
   alike
 }
 
+pub fn fill_in_is_blind(worlds: Worlds, id: Text, round: Int) -> ProofOnly<Bool> fails nothing {
+  claim result
+
+  alike = worlds.change_alike((edit db) => notebook.fill_in(worlds.user, edit db, id, round))
+  prove alike by { cases id == worlds.id }
+  alike
+}
+
 pub fn propose_is_blind(worlds: Worlds, id: Text, ends: Ends) -> ProofOnly<Bool> fails nothing {
   claim result
 
@@ -209,6 +217,39 @@ pub fn drop_target_is_blind(worlds: Worlds, id: Text, ends: Ends) -> ProofOnly<B
   alike = worlds.change_alike((edit db) => planning.drop_target(worlds.user, edit db, id, ends))
   prove alike by { cases id == worlds.id }
   alike
+}
+
+// ## Filling in
+
+// Whether it's refused or not, filling in saves nothing but notes, and nobody else's notebook reads
+// any differently afterward.
+pub fn filling_in_goes_unseen(
+  db: State,
+  user: User,
+  other: User,
+  id: Text,
+  round: Int,
+  viewed_id: Text,
+) -> ProofOnly<Bool> fails nothing {
+  claim result
+
+  if other.id == user.id { return proof_only(true) }
+  (_, after) = changed(copy db, (edit it) => notebook.fill_in(user, edit it, id, round))
+  notes = (
+    answer(db, it => notebook.notes(other, it, viewed_id)),
+    answer(after, it => notebook.notes(other, it, viewed_id)),
+  )
+
+  tips = (
+    answer(db, it => notebook.tip(other, it, viewed_id)),
+    answer(after, it => notebook.tip(other, it, viewed_id)),
+  )
+
+  proof_only(
+    identical(db, State { ..after, notes: db.notes, tip_notes: db.tip_notes })
+      and identical(notes.0, notes.1)
+      and identical(tips.0, tips.1)
+  )
 }
 
 // ## Moves
