@@ -1,6 +1,6 @@
 import tasks
 import test_tabs { BrowserTab, css }
-import server/scenarios { TestClient, becomes_true, kill, start, wait }
+import server/scenarios { TestClient, becomes_true, kill, start, stored_rows, wait }
 import ../share/conversion
 import ../share/conversion { Pair }
 import ../share/terms { UnitName }
@@ -593,5 +593,114 @@ test "on a phone, the button has room for a long name" with test_tabs {
     tab.resize(360, 800)
     expect tab.is_visible("Fill in {name}'s numbers")
     expect not tab.overflows_horizontally(css("html, .notebook, .notebook button"))
+  })
+}
+
+// ## Heights that arrive late
+
+const round_is_over = "That round is over, so your height wasn't sent."
+
+// Each message, as in "round 2: Hello".
+fn chat_log(builder: TestClient, id: Str) -> List<Text> {
+  builder.send(Server.chat.messages(id)).map(it => "round {it.round}: {it.text}")
+}
+
+test "a height that arrives after its round is refused at no cost, and can be sent afresh"
+    with test_tabs {
+  set_time_limit(2m)
+  play(() => {
+    (ann, bo) = (joined("ann"), joined("bo"))
+    id = begin_known_game(ann, bo)
+    play_round(ann, bo, id, 0, 0)
+    for builder in [copy ann, copy bo] { builder.send(Server.playing.survey(id, 3, :tower)) }
+    say(bo, id, ["I make the mill 11 oars.", "I make the tower 19 oars."])
+    play_round(ann, bo, id, 0, 0)
+    bo.send(Server.playing.place(id, 4, 3))
+    (host, guest) = (ann.open_tab("/games/{id}"), bo.open_tab("/games/{id}"))
+    spent = stored_rows("spending").map(row => row.value)
+
+    guest.set_network(:late_request(2s))
+    guest.click("Send my height")
+    ann.send(Server.playing.place(id, 4, -3))
+    wait(5s)
+    expect chat_log(ann, id).size == 2 and guest.is_visible(round_is_over)
+    expect stored_rows("spending").map(row => row.value) == spent
+    host.click(fill_in_bos)
+    expect becomes_true(1s, () => host.is_visible("bo hasn't sent this round's height yet."))
+    expect fields(host, "bo", [:mill, :tower], 5) == ["11", "19", ""]
+
+    guest.click("Send my height")
+    wait(2s)
+    expect chat_log(ann, id)[2..] == ["round 5: My tip is at 38 oars."]
+    expect not guest.is_visible(round_is_over)
+    host.click(fill_in_bos)
+    wait(1s)
+    expect fields(host, "bo", [:mill, :tower], 5) == ["11", "19", "38"]
+    expect endings(host) == ["End at 56 herons and 40 oars: exact"]
+  })
+}
+
+test "a height is refused if its sender's own span has just built the round, or the bridge"
+    with test_tabs {
+  set_time_limit(2m)
+  (round, button) = each((4, "Place span 4"), (5, "Place the last span"))
+  play(() => {
+    (ann, bo) = (joined("ann"), joined("bo"))
+    id = begin_known_game(ann, bo)
+    for _ in 2..round { play_round(ann, bo, id, 0, 0) }
+    ann.send(Server.playing.place(id, round, -3))
+    tab = bo.open_tab("/games/{id}")
+    tab.click("Raise by 3")
+    tab.set_network(:late_request(1s))
+    tab.click(button)
+    tab.click("Send my height")
+    wait(5s)
+    expect sight_of(bo, id).half.tip() == 38
+    expect chat_log(ann, id).is_empty() and tab.is_visible(round_is_over)
+  })
+}
+
+test "a height that arrives in its round is there once, even if its reply is lost" with test_tabs {
+  play(() => {
+    (ann, bo) = (joined("ann"), joined("bo"))
+    id = begin_known_game(ann, bo)
+    tab = bo.open_tab("/games/{id}")
+    tab.set_network(:lost_reply(1))
+    tab.click("Send my height")
+    play_round(ann, bo, id, -3, 3)
+    wait(45s)
+    expect chat_log(ann, id) == ["round 2: My tip is at 35 oars."]
+    expect not tab.is_visible(round_is_over)
+  })
+}
+
+test "a reading or a typed message is never refused for being late" with test_tabs {
+  set_time_limit(2m)
+  play(() => {
+    (ann, bo) = (joined("ann"), joined("bo"))
+    id = begin_known_game(ann, bo)
+    tab = bo.open_tab("/games/{id}")
+    tab.set_network(:late_request(2s))
+    tab.click("Send mill reading")
+    play_round(ann, bo, id, 0, 0)
+    wait(5s)
+    _ = ann.send(Server.notebook.fill_in(id, 3))
+    expect saved_notes(ann, id) == ["mill 11"]
+
+    for text in ["nearly there", "My tip is at 35 oars.", "nearly there"] {
+      tab.type("Message", text)
+      tab.set_network(:late_request(2s))
+      tab.click("Send")
+      play_round(ann, bo, id, 0, 1)
+      wait(5s)
+    }
+
+    expect sight_of(ann, id).is_finished()
+      and chat_log(ann, id) == [
+        "round 3: I make the mill 11 oars.",
+        "round 4: nearly there",
+        "round 5: My tip is at 35 oars.",
+        "round 6: nearly there",
+      ]
   })
 }
