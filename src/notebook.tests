@@ -3,7 +3,7 @@ import test_tabs { BrowserTab, css }
 import server/scenarios { TestClient, becomes_true, kill, start, stored_rows, wait }
 import ../share/conversion
 import ../share/conversion { Pair }
-import ../share/terms { UnitName }
+import ../share/terms { Rise, UnitName }
 import ./account { joined, signed_in }
 import ./chat
 import ./chat { MessageText }
@@ -703,4 +703,51 @@ test "a reading or a typed message is never refused for being late" with test_ta
         "round 6: nearly there",
       ]
   })
+}
+
+// What happens to a press of "Send my height". If it's `behind`, it's made on a screen that hasn't
+// heard that the round is built.
+type Press = on_time | reply_lost | repeated | late | lost | behind
+
+// In each round, Bo presses the button once, and his span is built with this rise.
+data Turn { press: Press, rise: Rise }
+
+test "a partner who only uses the button is never noted at a wrong tip, whatever the network does" (
+  first: Turn,
+  second: Turn,
+  third: Turn,
+) with test_tabs {
+  set_time_limit(5m)
+  play(() => {
+    (ann, bo) = (joined("ann"), joined("bo"))
+    id = begin_known_game(ann, bo)
+    tab = bo.open_tab("/games/{id}")
+    var true_tip = 35
+    for turn in [first, second, third] {
+      tab.set_network(match turn.press {
+        :on_time => :ok
+        :reply_lost => :lost_reply(1)
+        :repeated => :repeat(1s)
+        :late => :late_request(1s)
+        :lost => :lost_request(1)
+        :behind => :hold_streams
+      })
+
+      if turn.press is not :behind { tab.click("Send my height") }
+      has_arrived = turn.press is :on_time | :reply_lost | :repeated
+      expect filled_in_tip(ann, id) == if has_arrived { some(true_tip) } else { none }
+
+      play_round(ann, bo, id, 0, turn.rise)
+      true_tip += turn.rise
+      if turn.press is :behind { tab.click("Send my height") }
+      tab.set_network(:ok)
+      wait(10s)
+      expect filled_in_tip(ann, id) is none
+    }
+  })
+}
+
+fn filled_in_tip(builder: TestClient, id: Str) -> Int? {
+  _ = builder.send(Server.notebook.fill_in(id, sight_of(builder, id).round()))
+  builder.send(Server.notebook.tip(id)).map(height => Int(height))
 }
