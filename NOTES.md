@@ -32,6 +32,7 @@ Playing:
 Planning:
 - If my notes are right, the true conversion is listed, and nothing that we can still build misses by less than its ending.
 - Filling in my partner's numbers gives just the conversions and endings that typing the same numbers would.
+- If my partner sends heights only by the button, filling in never notes a tip other than their true one for this round, however late a request arrives.
 - We have a target only if one of us proposed those two numbers and the other agreed to them.
 - A target is only talk. It's never checked against the truth, never restricts a span, and costs no allowance.
 - Neither the proposal nor the target changes after the finish or abandoning. A rematch starts with neither.
@@ -53,6 +54,7 @@ Planning:
 - I can note my partner's tip in any round, even before a survey. The note lapses when that round is built, and one that arrives later is refused.
 - While the game is under way, even before a survey, my notebook has a button such as "Fill in Bo's numbers". A press notes the tip that my partner last sent in this round, and the reading that they last sent of each survey that we've taken. Those replace what I had, and are then ordinary notes. Nothing is filled in until I press, and a press sends no message.
 - A number counts as sent if it's in a message of theirs that's word for word what "Send my height" or "Send mill reading" writes, in their unit. It's never checked against the truth, so a typed one counts too. A message belongs to the round in which it arrived, and a reading from a round before its survey doesn't count.
+- A press of "Send my height" is refused if its round has since been built. It adds no message and costs no allowance, and its sender is told that the round is over. Readings and typed messages are never refused for being late.
 - Where my partner hasn't sent a number, a press leaves that note as it was, and tells me what's missing.
 - A press is refused, and changes no note, if its round has since been built, or the game is finished or abandoned.
 - With a noted tip, each conversion shows its best ending, and whether that's exact. We can each move 3 units for every span not yet built, placed or not. Best means the smallest miss by that conversion, then the fewest units for whoever has more to go, then the lowest west end, then the lowest east end.

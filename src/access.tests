@@ -182,6 +182,7 @@ pub fn try_everything(host: TestClient, guest: TestClient) -> Text {
   id = begin(host, guest)
   guest.send(Server.notebook.write_tip(id, 1, 35))
   _ = guest.send(Server.notebook.fill_in(id, 1))
+  guest.send(Server.chat.send_height(id, 1))
   guest.send(Server.playing.take_back(id, 1))
   guest.send(Server.playing.survey(id, 1, :willow))
   guest.send(Server.playing.withdraw_suggestion(id, 1))
@@ -200,6 +201,7 @@ fn play_games(host: TestClient, guest: TestClient, name: Str) {
   id = guest.send(Server.lobby.rematch(finished_ids[0], 3))
   for _ in 0..2 { play_round(host, guest, id, 0, 0) }
   guest.send(Server.chat.send(id, "Hello from {name}"))
+  guest.send(Server.chat.send_height(id, 3))
   guest.send(Server.notebook.write(:mill, id, 12))
   guest.send(Server.notebook.write_tip(id, 3, 35))
   host.send(Server.chat.send(id, "My tip is at 36 {sight_of(host, id).half.unit_name.many}."))

@@ -2,6 +2,7 @@
 import calls
 import server/backend { Now, User }
 import server/private_rows { Private }
+import ../share/phrase { Subject }
 import ../share/terms { Side }
 import ./access
 import ./allowance
@@ -37,4 +38,15 @@ export mutation send(user: User, now: Now, edit db: State, id: Text, text: Messa
   allowance.spend(edit db, user.id, now, allowance.message_cost(text))
   message = state.Message { side: seat.side, round: seat.sight(db).round(), text }
   db.messages.insert((id, number), Private(id, message))
+}
+
+// Tells the partner where this builder's tip is. They'll take it for the round in which it arrives,
+// so that has to be `round`, the one that its sender was looking at.
+export mutation send_height(user: User, now: Now, edit db: State, id: Text, round: Int) {
+  sight = access.seat(db, user, id).sight(db)
+  if round != sight.round() or sight.is_finished() {
+    fail calls.invalid("That round is over, so your height wasn't sent.")
+  }
+
+  send(user, now, edit db, id, Subject.tip.sentence(sight.half.unit_name, sight.half.tip()))
 }

@@ -3,7 +3,7 @@ import test_tabs { css }
 import server/scenarios { becomes_true, wait }
 import ./account { joined, signed_in }
 import ./lobby
-import ./lobby { begin }
+import ./lobby { begin, begin_known_game }
 import ./main { play }
 import ./playing
 import ./playing { play_round, sight_of }
@@ -79,6 +79,7 @@ test "only a game's two builders read or write its messages" {
     for stranger in [cy, signed_in("admin")] {
       expect stranger.send(Server.chat.messages(id)) fails e and e.kind is :not_found
       expect stranger.send(Server.chat.send(id, "Hello")) fails e and e.kind is :not_found
+      expect stranger.send(Server.chat.send_height(id, 1)) fails e and e.kind is :not_found
     }
 
     alone = Server.chat.send(ann.send(Server.lobby.host(3)), "Anyone?")
@@ -99,6 +100,27 @@ test "messages that are sent at once all arrive" {
   })
 }
 
+test "a height that's sent as the round is built is either in that round or refused" {
+  play(() => {
+    simulate(only: [], () => {
+      (ann, bo) = (joined("ann"), joined("bo"))
+      id = begin_known_game(ann, bo)
+      bo.send(Server.playing.place(id, 2, 3))
+      replies = tasks.map_index(2, i => match i {
+        0 => bo.post_call(Server.chat.send_height(id, 2))
+        else => ann.post_call(Server.playing.place(id, 2, 0))
+      })
+
+      messages = ann.send(Server.chat.messages(id)).map(it => "{it.round}: {it.text}")
+      if replies[0].status() == 200 {
+        expect messages == ["2: My tip is at 35 oars."]
+      } else {
+        expect messages.is_empty() and replies[0].contains("That round is over")
+      }
+    })
+  })
+}
+
 test "a game holds 1,000 messages, in order, and can still be finished" {
   set_time_limit(2m)
   play(() => {
@@ -106,6 +128,7 @@ test "a game holds 1,000 messages, in order, and can still be finished" {
     id = begin(ann, bo)
     for number in 1..=1000 { ann.send(Server.chat.send(id, "{number}")) }
     expect bo.send(Server.chat.send(id, "More")) fails e and e.message.contains("limit of 1,000")
+    expect bo.send(Server.chat.send_height(id, 1)) fails e and e.message.contains("limit of 1,000")
     expect bo.send(Server.chat.messages(id)).all(it => it.text == "{it.number + 1}")
     for _ in 0..3 { play_round(ann, bo, id, 0, 0) }
     expect sight_of(ann, id).is_finished()

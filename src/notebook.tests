@@ -730,7 +730,7 @@ test "a partner who only uses the button is never noted at a wrong tip, whatever
         :repeated => :repeat(1s)
         :late => :late_request(1s)
         :lost => :lost_request(1)
-        :behind => :hold_streams
+        :behind => :offline
       })
 
       if turn.press is not :behind { tab.click("Send my height") }

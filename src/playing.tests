@@ -302,6 +302,7 @@ test "a builder abandons a game, which ends it for both and reveals nothing" wit
       Server.playing.survey(id, 3, :crag),
       Server.playing.abandon(id),
       Server.chat.send(id, "Come back"),
+      Server.chat.send_height(id, 3),
     ] {
       expect ann.send(call) fails e and e.message == "This game has been abandoned."
     }

@@ -158,6 +158,15 @@ pub fn send_is_blind(worlds: Worlds, now: Now, id: Text, text: MessageText) -> P
   worlds.change_alike((edit db) => chat.send(worlds.user, now, edit db, id, text))
 }
 
+pub fn send_height_is_blind(worlds: Worlds, now: Now, id: Text, round: Int) -> ProofOnly<Bool>
+    fails nothing {
+  claim result
+
+  alike = worlds.change_alike((edit db) => chat.send_height(worlds.user, now, edit db, id, round))
+  prove alike by { cases id == worlds.id }
+  alike
+}
+
 pub fn write_is_blind(
   worlds: Worlds,
   landmark: Landmark,

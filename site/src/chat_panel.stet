@@ -20,6 +20,11 @@ pub view ChatPanel(
     @sent += 1
   }
 
+  fn send_height() {
+    await Server.chat.send_height(id, sight.round())
+    @sent += 1
+  }
+
   <section class="card chat">
     <h2>"Across the gorge"</h2>
     <div class="log" role="log" aria-label="Messages" tabindex="0" follow={@sent}>
@@ -49,8 +54,10 @@ pub view ChatPanel(
     </div>
     if is_open and not sight.is_finished() {
       <div class="phrases">
-        for (label, text) in phrases(sight) key label {
-          <button class="small" on.click={await send(text)}>{label}</button>
+        <button class="small" on.click={await send_height()}>"Send my height"</button>
+        for reading in sight.readings key reading.landmark {
+          text = Subject.reading(reading.landmark).sentence(sight.half.unit_name, reading.height)
+          <button class="small" on.click={await send(text)}>"Send {reading.landmark.name} reading"</button>
         }
       </div>
     }
@@ -80,17 +87,4 @@ view MessageForm(partner: Str, on.send: MessageText) {
     </div>
     <button class="icon" aria-label="Send"><Icon name={icons.send_horizontal}/></button>
   </form>
-}
-
-// The things that builders say most, each with the label of its button.
-fn phrases(sight: Sight) -> List<(Text, MessageText)> {
-  unit_name = sight.half.unit_name
-  var found = List<(Text, MessageText)>()
-  found.push(("Send my height", Subject.tip.sentence(unit_name, sight.half.tip())))
-  for reading in sight.readings {
-    text = Subject.reading(reading.landmark).sentence(unit_name, reading.height)
-    found.push(("Send {reading.landmark.name} reading", text))
-  }
-
-  found
 }
