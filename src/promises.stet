@@ -1,8 +1,10 @@
 // Proves that the routes do what a builder's board offers. A server that refused every move would
 // keep all of the store's rules and all of the secrets, so those proofs aren't enough.
 // Nothing calls this code. main.stet imports it so that it's proved.
-import server/backend { User }
+import server/backend { Now, User }
+import server/private_rows { Private }
 import ../share/ends { Ends }
+import ../share/phrase { Subject }
 import ../share/terms { Landmark, Rise }
 import ./chat
 import ./chat { Message }
@@ -104,6 +106,32 @@ pub fn a_target_is_dropped(edit db: State, user: User, id: Text, shown: Ends) ->
 
   after = playing.board(user, db, id).plan catch _ { return false }
   after == Plan { proposal: board.plan.proposal }
+}
+
+// A height is saved only in the round that its sender was looking at, and gives their tip as it is
+// in that round. A refusal changes nothing, so it adds no message and costs no allowance.
+pub fn a_height_is_never_stale(
+  edit db: State,
+  user: User,
+  now: Now,
+  id: Text,
+  round: Int,
+) -> ProofOnly<Bool> fails nothing {
+  claim result
+
+  board = playing.board(user, db, id) catch _ { return proof_only(true) }
+  (sight, before) = (board.sight, copy db)
+  chat.send_height(user, now, edit db, id, round) catch _ {
+    return proof_only(identical(db, before))
+  }
+
+  text = Subject.tip.sentence(sight.half.unit_name, sight.half.tip())
+  key = (id, before.messages.count_under(id))
+  proof_only(
+    is_under_way(board)
+      and round == sight.round()
+      and db.messages.row(key) == Private(id, state.Message { side: sight.side, round, text })
+  )
 }
 
 // Filling in works exactly for the round that's under way, and a refusal changes nothing. It leaves

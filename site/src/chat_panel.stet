@@ -57,7 +57,9 @@ pub view ChatPanel(
         <button class="small" on.click={await send_height()}>"Send my height"</button>
         for reading in sight.readings key reading.landmark {
           text = Subject.reading(reading.landmark).sentence(sight.half.unit_name, reading.height)
-          <button class="small" on.click={await send(text)}>"Send {reading.landmark.name} reading"</button>
+          <button class="small" on.click={await send(text)}>
+            "Send {reading.landmark.name} reading"
+          </button>
         }
       </div>
     }
