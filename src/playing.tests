@@ -5,7 +5,7 @@ import ./account { joined, signed_in }
 import ./chat
 import ./finish { coordinate, expect_true_levels, joints }
 import ./lobby
-import ./lobby { begin }
+import ./lobby { begin, begin_known_game }
 import ./main { play }
 
 with scenarios
@@ -268,6 +268,52 @@ test "a partner's suggestion is shown beside the span, and can be taken up there
     tab.click("Survey it")
     expect sight_of(bo, id).readings.map(it => it.landmark) == [:mill]
     expect not tab.is_visible("Survey it")
+  })
+}
+
+test "the last survey isn't spent on a suggestion that changes during a press, or just before a tap"
+    with test_tabs {
+  set_time_limit(2m)
+  is_tap = each(false, true)
+  play(() => {
+    (ann, bo) = (joined("ann"), joined("bo"))
+    id = begin_known_game(ann, bo)
+    for _ in 2..5 { play_round(ann, bo, id, 0, 0) }
+    bo.send(Server.playing.survey(id, 5, :crag))
+    tab = ann.open_tab("/games/{id}")
+    if is_tap { tab.add_touch_screen() }
+    tab.hover("Survey it")
+    wait(2s)
+    if not is_tap { tab.pointer_down() }
+    bo.send(Server.playing.survey(id, 5, :willow))
+    wait(200ms)
+    if is_tap { tab.tap("Survey it") } else { tab.pointer_up() }
+
+    wait(2s)
+    expect sight_of(ann, id).surveys_left() == 1
+    expect tab.is_visible("bo would like to survey the willow this round.")
+    if is_tap {
+      expect tab.has_text(css("body"), "That changed just as you pressed it")
+    }
+
+    tab.click("Survey it")
+    expect [sight_of(ann, id), sight_of(bo, id)].map(it => it.readings.last()?.height) == [6, 4]
+  })
+}
+
+test "agreeing to a survey on a screen that's out of date is refused" with test_tabs {
+  play(() => {
+    (ann, bo) = (joined("ann"), joined("bo"))
+    id = begin(ann, bo)
+    bo.send(Server.playing.survey(id, 1, :mill))
+    tab = ann.open_tab("/games/{id}")
+    tab.set_network(:late_request(2s))
+    tab.click("Survey it")
+    bo.send(Server.playing.survey(id, 1, :willow))
+    wait(5s)
+    expect tab.is_visible("bo would like to survey the willow this round.")
+    expect tab.is_visible("Your partner is no longer suggesting the mill.")
+    expect sight_of(ann, id).surveys_left() == 2
   })
 }
 
