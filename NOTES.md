@@ -26,6 +26,7 @@ Playing:
 - Each round, each of us places one span, which rises or falls by whole units. Nobody places their partner's span, and a round is built only when both have placed.
 - A span that has been built never changes, and nobody gets more spans than the host chose.
 - A game has at most two surveys. A survey measures one landmark for both of us, and always rounds down.
+- A survey is spent only on the landmark that both of us were shown and asked for.
 - The miss is the difference between the true heights of the two tips.
 - Nobody writes a message in someone else's name, and a message is never changed.
 
@@ -47,6 +48,8 @@ Planning:
 - I can take my span back until my partner has placed theirs. They can see that I've placed it.
 - A game's two surveys are shared. One costs neither a message nor a span, and messages are never rationed by round.
 - A survey is spent only when one builder suggests a landmark and the other agrees. A suggestion lapses when the round is built, or when either builder suggests another landmark. There's at most one survey in a round, and a landmark is surveyed only once.
+- Agreeing to a survey is refused if my partner is no longer suggesting the landmark that I was shown, and any new suggestion of theirs stands.
+- A press of "Survey it", "Agree" or "Drop the target" does nothing if what it answers changes during the press, or just before it.
 - Taller landmarks come out of the mist in later rounds, and the tallest only in the last.
 - The notebook works only from what I type or fill into it. It never says whether my partner really read that, only that two surveys contradict each other or that no conversion fits. Either way it tells me to check the readings.
 - Noted readings, noted tips and all ends are whole numbers from 1 to 9,999. Typing anything else in a note rubs it out.

@@ -186,6 +186,8 @@ pub fn try_everything(host: TestClient, guest: TestClient) -> Text {
   guest.send(Server.playing.take_back(id, 1))
   guest.send(Server.playing.survey(id, 1, :willow))
   guest.send(Server.playing.withdraw_suggestion(id, 1))
+  host.send(Server.playing.survey(id, 1, :willow))
+  guest.send(Server.playing.agree_to_survey(id, 1, :willow))
   make_plans(host, guest, id)
   play_round(host, guest, id, 1, -2)
   id
@@ -195,6 +197,9 @@ pub fn try_everything(host: TestClient, guest: TestClient) -> Text {
 fn play_games(host: TestClient, guest: TestClient, name: Str) {
   finished_ids = [begin(host, guest), begin(host, guest)]
   for id in finished_ids {
+    guest.send(Server.playing.survey(id, 1, :willow))
+    host.send(Server.playing.survey(id, 1, :mill))
+    guest.send(Server.playing.agree_to_survey(id, 1, :mill))
     for _ in 0..3 { play_round(host, guest, id, 0, 0) }
   }
 

@@ -11,7 +11,7 @@ const units = [5, 7]
 const readings = [[6, 14, 27, 80], [4, 10, 19, 57]]
 const first_rounds = [1, 1, 2, 3]
 
-type Move = place(Rise) | take_back | survey(Landmark) | withdraw
+type Move = place(Rise) | take_back | survey(Landmark) | agree(Landmark) | withdraw
 
 // Each list has the west builder's, and then the east's.
 type Model {
@@ -51,6 +51,11 @@ fn Model.make(edit self, me: Int, round: Int, move: Move) -> Bool {
       @wanted = [none, none]
       if is_agreed { @surveyed.push((landmark, round)) } else { @wanted[me] = landmark }
     }
+    :agree(landmark) => {
+      if @wanted[1 - me] != landmark { return false }
+      @wanted = [none, none]
+      @surveyed.push((landmark, round))
+    }
     :withdraw => @wanted[me] = none
   }
 
@@ -87,6 +92,7 @@ fn make(edit bridge: Bridge, side: Side, round: Int, move: Move) {
     :place(rise) => bridge.place(side, round, rise)
     :take_back => bridge.take_back(side, round)
     :survey(landmark) => bridge.survey(side, round, landmark)
+    :agree(landmark) => bridge.agree_to_survey(side, round, landmark)
     :withdraw => bridge.withdraw_suggestion(side, round)
   }
 }

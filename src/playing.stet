@@ -49,6 +49,11 @@ export mutation survey(user: User, edit db: State, id: Text, round: Int, landmar
   seat.move(edit db, (edit bridge, side) => bridge.survey(side, round, landmark))
 }
 
+export mutation agree_to_survey(user: User, edit db: State, id: Text, round: Int, shown: Landmark) {
+  seat = access.seat(db, user, id)
+  seat.move(edit db, (edit bridge, side) => bridge.agree_to_survey(side, round, shown))
+}
+
 export mutation withdraw_suggestion(user: User, edit db: State, id: Text, round: Int) {
   seat = access.seat(db, user, id)
   seat.move(edit db, (edit bridge, side) => bridge.withdraw_suggestion(side, round))

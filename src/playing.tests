@@ -1,5 +1,5 @@
 import tasks
-import test_tabs { css }
+import test_tabs { BrowserTab, css, open_blank_tab }
 import server/scenarios { TestClient, becomes_true, kill, start, wait }
 import ./account { joined, signed_in }
 import ./chat
@@ -18,6 +18,16 @@ pub fn play_round(host: TestClient, guest: TestClient, id: Str, west: Rise, east
   round = sight_of(host, id).round()
   host.send(Server.playing.place(id, round, west))
   guest.send(Server.playing.place(id, round, east))
+}
+
+// Opens a game on a touch screen, which is tall enough to show every button without scrolling.
+pub fn open_on_phone(builder: TestClient, id: Str) -> BrowserTab {
+  builder.open_tab("/", browser: "phone").close()
+  tab = open_blank_tab(browser: "phone")
+  tab.add_touch_screen()
+  tab.resize(390, 2_000)
+  tab.visit("/games/{id}")
+  tab
 }
 
 test "each builder sees their own spans, and only that the other has placed" {
@@ -280,11 +290,13 @@ test "the last survey isn't spent on a suggestion that changes during a press, o
     id = begin_known_game(ann, bo)
     for _ in 2..5 { play_round(ann, bo, id, 0, 0) }
     bo.send(Server.playing.survey(id, 5, :crag))
-    tab = ann.open_tab("/games/{id}")
-    if is_tap { tab.add_touch_screen() }
-    tab.hover("Survey it")
+    tab = if is_tap { open_on_phone(ann, id) } else { ann.open_tab("/games/{id}") }
     wait(2s)
-    if not is_tap { tab.pointer_down() }
+    if not is_tap {
+      tab.hover("Survey it")
+      tab.pointer_down()
+    }
+
     bo.send(Server.playing.survey(id, 5, :willow))
     wait(200ms)
     if is_tap { tab.tap("Survey it") } else { tab.pointer_up() }
@@ -330,6 +342,27 @@ test "two builders who ask for the same survey at once spend only one" {
   })
 }
 
+test "agreeing as the suggestion is replaced surveys the old landmark, or leaves the new one" {
+  play(() => {
+    simulate(only: [], () => {
+      (ann, bo) = (joined("ann"), joined("bo"))
+      id = begin(ann, bo)
+      bo.send(Server.playing.survey(id, 1, :mill))
+      replies = tasks.map_index(2, i => match i {
+        0 => ann.post_call(Server.playing.agree_to_survey(id, 1, :mill))
+        else => bo.post_call(Server.playing.survey(id, 1, :willow))
+      })
+
+      sight = sight_of(ann, id)
+      if replies[0].status() == 200 {
+        expect sight.readings.map(it => it.landmark) == [:mill]
+      } else {
+        expect sight.readings.is_empty() and sight.partners_suggestion == :willow
+      }
+    })
+  })
+}
+
 test "a builder abandons a game, which ends it for both and reveals nothing" with test_tabs {
   play(() => {
     (ann, bo) = (joined("ann"), joined("bo"))
@@ -346,6 +379,7 @@ test "a builder abandons a game, which ends it for both and reveals nothing" wit
     for call in [
       Server.playing.place(id, 3, 0),
       Server.playing.survey(id, 3, :crag),
+      Server.playing.agree_to_survey(id, 3, :crag),
       Server.playing.abandon(id),
       Server.chat.send(id, "Come back"),
       Server.chat.send_height(id, 3),

@@ -1,6 +1,6 @@
 // A button that answers something can be pressed just as the partner changes that thing. These try
 // each such button, at each moment of its press.
-import test_tabs { css }
+import test_tabs
 import server/scenarios { wait }
 import ./account { joined }
 import ./lobby { begin_known_game }
@@ -8,7 +8,7 @@ import ./main { play }
 import ./planning
 import ./planning { agree_on, ends_at }
 import ./playing
-import ./playing { play_round }
+import ./playing { open_on_phone, play_round }
 
 with scenarios
 
@@ -22,7 +22,7 @@ table Button      | label: Str {
 type Change = replaced | withdrawn
 
 // When the partner's change comes.
-type Timing = just_before | while_held | on_the_way
+type Timing = before_a_click | before_a_tap | while_held | on_the_way
 
 test "a press changes nothing if what it answered has been replaced or withdrawn" with test_tabs {
   set_time_limit(2m)
@@ -47,17 +47,21 @@ test "a press changes nothing if what it answered has been replaced or withdrawn
       }
     }
 
-    tab = ann.open_tab("/games/{id}")
-    tab.hover(button.label)
+    tab = if timing is :before_a_tap { open_on_phone(ann, id) } else { ann.open_tab("/games/{id}") }
+    if timing is not :before_a_tap { tab.hover(button.label) }
     wait(2s)
-    if timing is :on_the_way { tab.set_network(:late_request(1s)) }
-    if timing is not :just_before { tab.pointer_down() }
-    if timing is :on_the_way { tab.pointer_up() }
+    if timing is :while_held { tab.pointer_down() }
+    if timing is :on_the_way {
+      tab.set_network(:late_request(1s))
+      tab.click(button.label)
+    }
+
     bo.send(if change is :replaced { replacing } else { withdrawing })
     as_bo_left_it = bo.send(Server.playing.board(id))
     wait(200ms)
-    if timing is :just_before { tab.pointer_down() }
-    if timing is not :on_the_way { tab.pointer_up() }
+    if timing is :before_a_click { tab.pointer_down() }
+    if timing is :before_a_click | :while_held { tab.pointer_up() }
+    if timing is :before_a_tap and tab.is_visible(button.label) { tab.tap(button.label) }
 
     wait(5s)
     board = bo.send(Server.playing.board(id))

@@ -30,6 +30,19 @@ pub fn Bridge.survey(edit self, side: Side, round: Int, landmark: Landmark) {
   }
 }
 
+// Takes up the partner's suggestion. It's given the landmark that its builder was shown, since a
+// screen may be behind, and it never makes a suggestion in place of a newer one.
+pub fn Bridge.agree_to_survey(edit self, side: Side, round: Int, shown: Landmark) {
+  claim @follows(old self, side)
+
+  @check_round(round)
+  if @suggested_by(side.other()) != shown {
+    fail calls.invalid("Your partner is no longer suggesting the {shown.name}.")
+  }
+
+  @survey(side, round, shown)
+}
+
 fn check_open(prospect: Prospect) {
   match prospect {
     :open => {}

@@ -9,7 +9,8 @@ pub view PlanPanel(id: Text, sight: Sight, partner: Str, plan: Plan) {
   <div class="plan" role="group" aria-label="Your target">
     <div class="lines" role="status">
       if plan.target is some(target) {
-        <div class="line agreed">
+        // With this key, a press that began on one target can't land on the next.
+        <div key={target.text(sight)} class="line agreed">
           <p>"Your target is " <b>{target.text(sight)}</b> "."</p>
           <button class="small" on.click={await Server.planning.drop_target(id, target)}>
             "Drop the target"

@@ -55,9 +55,13 @@ pub view SpanPanel(id: Str, sight: Sight, partner: Str, target: Noted?) {
     // The surveys may be out of sight below, and finishing the round would drop this suggestion.
     // It goes last, so that it doesn't move the buttons when it appears.
     if sight.partners_suggestion is some(landmark) {
-      <div class="nudge" role="status">
+      // With this key, a press that began on one suggestion can't land on the next.
+      <div key={landmark} class="nudge" role="status">
         <p>"{partner} would like to survey the {landmark.name} this round."</p>
-        <button class="small" on.click={await Server.playing.survey(id, sight.round(), landmark)}>
+        <button
+          class="small"
+          on.click={await Server.playing.agree_to_survey(id, sight.round(), landmark)}
+        >
           "Survey it"
         </button>
       </div>

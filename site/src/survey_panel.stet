@@ -43,17 +43,22 @@ view Offer(id: Str, sight: Sight, landmark: Landmark, partner: Str) {
     <button class="small" on.click={await Server.playing.withdraw_suggestion(id, sight.round())}>
       "Never mind"
     </button>
+  } else if sight.partners_suggestion == landmark {
+    <small>"{partner} suggests this"</small>
+    <button
+      class="small primary"
+      aria-label="Agree: survey the {landmark.name}"
+      on.click={await Server.playing.agree_to_survey(id, sight.round(), landmark)}
+    >
+      "Agree"
+    </button>
   } else {
-    is_partners = sight.partners_suggestion == landmark
-    verb = if is_partners { "Agree" } else { "Suggest" }
-    if is_partners { <small>"{partner} suggests this"</small> }
     <button
       class="small"
-      class.primary={is_partners}
-      aria-label="{verb}: survey the {landmark.name}"
+      aria-label="Suggest: survey the {landmark.name}"
       on.click={await Server.playing.survey(id, sight.round(), landmark)}
     >
-      {verb}
+      "Suggest"
     </button>
   }
 }
