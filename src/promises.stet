@@ -55,6 +55,35 @@ pub fn a_survey_is_taken(edit db: State, user: User, id: Text, landmark: Landmar
   }
 }
 
+// Agreeing to a survey works exactly when the partner is suggesting the open landmark that was
+// shown, and surveys that one. A refusal changes nothing, so any newer suggestion stands.
+pub fn a_survey_is_agreed(
+  edit db: State,
+  user: User,
+  id: Text,
+  round: Int,
+  shown: Landmark,
+) -> ProofOnly<Bool> fails nothing {
+  claim result
+
+  board = playing.board(user, db, id) catch _ { return proof_only(true) }
+  (before, saved) = (board.sight, copy db)
+  is_on_offer = is_under_way(board)
+    and round == before.round()
+    and before.partners_suggestion == shown
+    and before.prospect(shown) is :open
+  playing.agree_to_survey(user, edit db, id, round, shown) catch _ {
+    return proof_only(not is_on_offer and identical(db, saved))
+  }
+
+  after = playing.board(user, db, id).sight catch _ { return proof_only(false) }
+  proof_only(
+    is_on_offer
+      and after.readings.last()?.landmark == shown
+      and after.surveys_left() == before.surveys_left() - 1
+  )
+}
+
 // A builder can propose any ends, exactly when the game is under way. Any target stands.
 pub fn a_target_is_proposed(edit db: State, user: User, id: Text, ends: Ends) -> Bool
     fails nothing {

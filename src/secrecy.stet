@@ -124,6 +124,21 @@ pub fn survey_is_blind(worlds: Worlds, id: Text, round: Int, landmark: Landmark)
   alike
 }
 
+pub fn agree_to_survey_is_blind(
+  worlds: Worlds,
+  id: Text,
+  round: Int,
+  shown: Landmark,
+) -> ProofOnly<Bool> fails nothing {
+  claim result
+
+  alike = worlds.change_alike(
+    (edit db) => playing.agree_to_survey(worlds.user, edit db, id, round, shown)
+  )
+  prove alike by { cases id == worlds.id }
+  alike
+}
+
 pub fn withdraw_suggestion_is_blind(worlds: Worlds, id: Text, round: Int) -> ProofOnly<Bool>
     fails nothing {
   claim result
@@ -306,10 +321,28 @@ pub fn surveying_shows_only_a_reading(
   earlier = twins.first.sight(twins.viewer).readings.size
   twins.first.survey(mover, round, landmark) catch _ {}
   twins.second.survey(mover, round, landmark) catch _ {}
-  twins.look_alike()
-    or (twins.first.sight(twins.viewer).readings.get(earlier) is some(one)
-      and twins.second.sight(twins.viewer).readings.get(earlier) is some(other)
-      and one.height != other.height)
+  twins.look_alike() or twins.differ_in_reading(earlier)
+}
+
+pub fn agreeing_shows_only_a_reading(
+  take twins: Twins,
+  mover: Side,
+  round: Int,
+  shown: Landmark,
+) -> Bool {
+  claim result
+
+  if not twins.look_alike() { return true }
+  earlier = twins.first.sight(twins.viewer).readings.size
+  twins.first.agree_to_survey(mover, round, shown) catch _ {}
+  twins.second.agree_to_survey(mover, round, shown) catch _ {}
+  twins.look_alike() or twins.differ_in_reading(earlier)
+}
+
+fn Twins.differ_in_reading(self, index: Int) -> Bool {
+  @first.sight(@viewer).readings.get(index) is some(one)
+    and @second.sight(@viewer).readings.get(index) is some(other)
+    and one.height != other.height
 }
 
 pub fn withdrawing_shows_nothing(take twins: Twins, mover: Side, round: Int) -> Bool {
