@@ -1,6 +1,6 @@
 // All that's saved is held in memory, and nothing deletes a game that has begun.
 import tasks
-import server/scenarios { TestClient, kill, move_clock, start }
+import server/scenarios { TestClient, kill, move_clock, start, stored_rows, wait }
 import ./account { joined }
 import ./chat
 import ./chat { MessageText }
@@ -9,6 +9,9 @@ import ./lobby { begin, code_of }
 import ./main { play }
 import ./notebook
 import ./notebook { begin_with_numbers_sent, saved_notes }
+import ./planning
+import ./planning { ends_at }
+import ./playing
 import ./playing { play_round, sight_of }
 
 with scenarios
@@ -93,6 +96,49 @@ test "someone who has run out can still fill in their partner's numbers, which s
     _ = ann.send(Server.notebook.fill_in(id, 2))
     expect saved_notes(ann, id) == ["mill 11", "tip 35"]
     expect bo.send(Server.chat.messages(id)).size == 4
+  })
+}
+
+// Makes ten different calls that cost no allowance, and returns how many were saved.
+fn make_free_calls(builder: TestClient, id: Str) -> Int {
+  ends = ends_at(56, 40)
+  replies = [
+    builder.post_call(Server.notebook.write_tip(id, 1, 35)),
+    builder.post_call(Server.notebook.write(:mill, id, 11)),
+    builder.post_call(Server.notebook.fill_in(id, 1)),
+    builder.post_call(Server.playing.place(id, 1, 0)),
+    builder.post_call(Server.playing.take_back(id, 1)),
+    builder.post_call(Server.playing.survey(id, 1, :mill)),
+    builder.post_call(Server.playing.withdraw_suggestion(id, 1)),
+    builder.post_call(Server.planning.propose(id, ends)),
+    builder.post_call(Server.planning.withdraw(id, ends)),
+    builder.post_call(Server.planning.drop_target(id, ends)),
+  ]
+
+  replies.count(reply => reply.status() == 200)
+}
+
+// The library saves rows of its own for each change, so this counts every table's.
+test "free calls of any kind stop adding to the server, and play goes on two days later" {
+  set_time_limit(10m)
+  play(() => {
+    (ann, bo) = (joined("ann"), joined("bo"))
+    id = begin(ann, bo)
+    for _ in 0..1_500 { expect make_free_calls(ann, id) == 10 }
+    for _ in 0..500 {
+      if make_free_calls(ann, id) == 0 { break }
+    }
+
+    rows = stored_rows().size
+    kill()
+    start([])
+    expect make_free_calls(ann, id) == 0 and stored_rows().size <= rows
+    bo.send(Server.playing.place(id, 1, 2))
+    expect sight_of(ann, id).has_partner_placed
+
+    wait(48h)
+    ann.send(Server.playing.place(id, 1, 0))
+    expect sight_of(ann, id).round() == 2 and stored_rows().size < 100
   })
 }
 
