@@ -69,7 +69,8 @@ Planning:
 - The finish shows our target, if we had one, with each end's true height. An abandoned game shows it without them. Neither shows a proposal that wasn't agreed.
 - A message has up to 500 characters, and a game up to 1,000 messages. Builders can go on talking after the finish. The form sends one at a time, and one that's entered while another is on its way is quoted in a notice instead.
 - Each day, by UTC, an account has an allowance of 1,000,000 for what it adds. Dealing a game costs 2,000, even if it's canceled, and a message costs 100 and its size in bytes. That's enough for 100 games and 5,000 ordinary messages. Joining, moves, notes, filling them in and targets are free.
-- Anyone may create an account, and a game that has begun is kept for good, though someone with a few hundred accounts could fill a small server.
+- An account can save 16,000 changes in any 24 hours, free or not. Further ones are refused as "too many tries", even moves. It can still sign in and read, and everyone else can still play.
+- Anyone may create an account, and a game that has begun is kept for good. An account can add about 5 MB in a day, of which about 1 MB lasts, so someone with a few dozen accounts could fill a small server for as long as they kept it up.
 - A host can have ten games waiting for a partner, and can cancel one until someone joins. An invitation doesn't expire.
 - Either builder can abandon a game before the finish. Its messages can still be read, but nobody can add to them.
 - After the finish, either builder can deal one rematch, and is its host. Their partner is seated in it without being asked.

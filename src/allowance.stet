@@ -11,6 +11,10 @@ pub const game_cost = 2_000
 
 pub fn message_cost(text: Str) -> Int { 100 + text.size }
 
+// Even a free change is remembered for a day, so that a repeat isn't saved twice. That takes about
+// 260 bytes, so the store refuses an account's changes after this many in 24 hours.
+pub const daily_changes = 16_000
+
 // What an account spent on the last day, in UTC, on which it spent anything.
 pub data Spending { day: time.Date, amount: Size }
 

@@ -1,7 +1,7 @@
 // All that's saved is held in memory, and nothing deletes a game that has begun.
 import tasks
 import server/scenarios { TestClient, kill, move_clock, start, stored_rows, wait }
-import ./account { joined }
+import ./account { joined, signed_in }
 import ./chat
 import ./chat { MessageText }
 import ./lobby
@@ -134,7 +134,7 @@ test "free calls of any kind stop adding to the server, and play goes on two day
     start([])
     expect make_free_calls(ann, id) == 0 and stored_rows().size <= rows
     bo.send(Server.playing.place(id, 1, 2))
-    expect sight_of(ann, id).has_partner_placed
+    expect sight_of(signed_in("ann"), id).has_partner_placed
 
     wait(48h)
     ann.send(Server.playing.place(id, 1, 0))

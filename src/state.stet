@@ -93,6 +93,7 @@ pub const store_options: saved_state.Options = saved_state.Options {
     // the rest.
     top_role: Role.admin.rank(),
   },
+  max_idempotency_keys_per_caller: allowance.daily_changes,
 }
 
 pub State is saved_state.Stored {
