@@ -73,6 +73,36 @@ test "a code can be typed loosely, and a wrong one is explained" with test_tabs 
   })
 }
 
+test "a pasted link finds its game, and so does a code whose hyphen a phone has changed"
+    with test_tabs {
+  set_time_limit(2m)
+  play(() => {
+    ann = joined("ann")
+    code = code_of(ann, ann.send(Server.lobby.host(5)))
+    (link, tab) = ("https://app.example/join/", joined("bo").open_tab("/"))
+    for typed in [
+      "{link}{code}/",
+      "{link}{code}?fbclid=1",
+      "{link}{code}/?from=a/b#top",
+      code.lower_ascii().replace("-", "–"),
+      code.replace("-", "—"),
+      code.replace("-", "\u{a0}"),
+    ] {
+      tab.visit("/")
+      tab.paste("Invitation code", typed)
+      tab.click("Find the game")
+      expect tab.is_visible("ann is waiting on the west bank")
+    }
+
+    tab.visit("/")
+    for typed in ["K7QM-2X9E", "{link}", "{link}K7QM-2X9E?x=/{code}"] {
+      tab.type("Invitation code", typed)
+      tab.click("Find the game")
+      expect tab.has_text(css("main"), "No game has that code.") and tab.address() == "/"
+    }
+  })
+}
+
 test "a host can't be their own partner, and nobody else sees the game" {
   play(() => {
     (ann, bo) = (joined("ann"), joined("bo"))
