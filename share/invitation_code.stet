@@ -26,6 +26,21 @@ test plain {
   ""                                   => ""
 }
 
+test "a code is found however it's joined, and whatever a link puts around it" (
+  query: Text,
+  fragment: Text,
+) {
+  for joiner in ["-", "", " ", "–", "—", "\u{a0}", " – "] {
+    for start in ["", "\u{a0}", "app.example/join/", " https://app.example/join/"] {
+      for slash in ["", "/"] {
+        for end in ["", "\n", "\u{a0}", "?{query}", "#{fragment}", "?{query}/a#{fragment}/b?c"] {
+          expect plain("{start}k7QM{joiner}2X9d{slash}{end}") == "K7QM2X9D"
+        }
+      }
+    }
+  }
+}
+
 // A code is all that keeps a stranger out of the free seat.
 test "each of a code's eight places can have any of 32 characters" {
   codes = List.filled_by(2_000, _ => plain(draw()))
