@@ -72,6 +72,7 @@ Planning:
 - An account can save 16,000 changes in any 24 hours, free or not. Further ones are refused as "too many tries", even moves. It can still sign in and read, and everyone else can still play.
 - Anyone may create an account, and a game that has begun is kept for good. An account can add about 5 MB in a day, of which about 1 MB lasts, so someone with a few dozen accounts could fill a small server for as long as they kept it up.
 - A host can have ten games waiting for a partner, and can cancel one until someone joins. An invitation doesn't expire.
+- "Invitation code" takes a code in either case, and ignores hyphens, en and em dashes, and spaces, even no-break ones. It takes a whole link too, and ignores its query, its `#` part and a closing slash.
 - Either builder can abandon a game before the finish. Its messages can still be read, but nobody can add to them.
 - After the finish, either builder can deal one rematch, and is its host. Their partner is seated in it without being asked.
 - A move that was made on an out-of-date screen, for a round that's already built, is refused.

@@ -12,18 +12,25 @@ fn draw_group() -> Text {
   group
 }
 
-// Returns what a code is looked up by. Case, spaces and hyphens don't matter, and a whole
-// invitation link will do too.
+// A phone may turn a hyphen into an en dash or an em dash, and a space into a no-break one.
+const separators: [Str] = ["-", "\u{2013}", "\u{2014}", " ", "\u{a0}"]
+
+// Returns what a code is looked up by. Case and separators don't matter, and a whole invitation
+// link will do too, even with a closing slash, a query or a # part.
 pub fn plain(typed: Str) -> Text {
-  code = typed.cut_last('/').1 else typed
-  code.trim().upper_ascii().replace("-", "").replace(" ", "")
+  var address = Text(typed.cut('#').0.cut('?').0)
+  for separator in separators { address = address.replace(separator, "") }
+  path = address.trim().strip_suffix("/") else address
+  (path.cut_last('/').1 else path).trim().upper_ascii()
 }
 
 test plain {
-  "K7QM-2X9D"                          => "K7QM2X9D"
-  " k7qm 2x9d "                        => "K7QM2X9D"
-  "https://app.example/join/K7QM-2X9D" => "K7QM2X9D"
-  ""                                   => ""
+  "K7QM-2X9D"                           => "K7QM2X9D"
+  " k7qm 2x9d "                         => "K7QM2X9D"
+  "https://app.example/join/K7QM-2X9D"  => "K7QM2X9D"
+  "https://app.example/join/K7QM-2X9D/" => "K7QM2X9D"
+  "https://app.example/join/K7QM-2X9E?x=/K7QM-2X9D" => "K7QM2X9E"
+  ""                                    => ""
 }
 
 test "a code is found however it's joined, and whatever a link puts around it" (
