@@ -136,6 +136,36 @@ test "whatever happens to a note, the range is worked out from what its field sh
 
 fn noted(typed: Str) -> Noted? { Noted.of(try typed.to_int()) }
 
+// ## The converter
+
+const lost_text = "may not have been saved"
+
+test "when the partner ends the game, a builder is warned of an unsent end, and not of the converter"
+    with test_tabs {
+  set_time_limit(2m)
+  (is_abandoned, has_typed_end) = each((false, false), (true, false), (false, true))
+  play(() => {
+    (ann, bo) = (joined("ann"), joined("bo"))
+    id = begin_known_game(ann, bo)
+    tab = ann.open_tab("/games/{id}")
+    tab.type("bo's mill reading", "11")
+    tab.type("Convert from oars", "35")
+    if has_typed_end { tab.type("Your end, in herons", "56") }
+    wait(5s)
+    if is_abandoned {
+      bo.send(Server.playing.abandon(id))
+    } else {
+      for _ in 2..=5 { play_round(ann, bo, id, 0, 0) }
+    }
+
+    wait(5s)
+    expect tab.has_text(css("main header"), if is_abandoned { "abandoned" } else { "You missed" })
+    expect tab.has_text(css("body"), lost_text) == has_typed_end
+    expect tab.has_text(css("body"), "“56”") == has_typed_end
+      and not tab.has_text(css("body"), "“35”")
+  })
+}
+
 // ## Conversions
 
 fn conversions(tab: BrowserTab) -> List<Text> { tab.texts(css(".conversions b")) }
