@@ -54,6 +54,7 @@ Planning:
 - The notebook works only from what I type or fill into it. It never says whether my partner really read that, only that two surveys contradict each other or that no conversion fits. Either way it tells me to check the readings.
 - Noted readings, noted tips and all ends are whole numbers from 1 to 9,999. Typing anything else in a note rubs it out.
 - Once I've noted a reading, the notebook lists every conversion that fits, as well as its range. One fits if two different units of 3 to 9 pebbles, in that ratio, could give both readings of each noted survey. Nothing else about the deal is used. Each is given once, in lowest terms, with my unit first, in rising order of the first number divided by the second.
+- The notebook's converter takes a whole number from 1 to 9,999 and saves nothing, so it never brings the warning about lost text. An end that I've typed and not proposed does.
 - I can note my partner's tip in any round, even before a survey. The note lapses when that round is built, and one that arrives later is refused.
 - While the game is under way, even before a survey, my notebook has a button such as "Fill in Bo's numbers". A press notes the tip that my partner last sent in this round, and the reading that they last sent of each survey that we've taken. Those replace what I had, and are then ordinary notes. Nothing is filled in until I press, and a press sends no message.
 - A number counts as sent if it's in a message of theirs that's word for word what "Send my height" or "Send mill reading" writes, in their unit. It's never checked against the truth, so a typed one counts too. A message belongs to the round in which it arrived, and a reading from a round before its survey doesn't count.

@@ -182,6 +182,7 @@ test "however the converter goes, and whatever is in it, nothing is said to be l
     tab.type("bo's mill reading", "11")
     tab.type("bo's tip in round 3", "35")
     tab.type("Convert from oars", typed)
+    expect tab.is_visible("Enter a whole number from 1 to 9,999.") == (typed != "35")
     wait(5s)
     match removal {
       :finished => for _ in 3..=5 { play_round(ann, bo, id, 0, 0) }
@@ -190,8 +191,10 @@ test "however the converter goes, and whatever is in it, nothing is said to be l
       :notes_contradict => ann.send(Server.notebook.write(:tower, id, 900))
     }
 
+    // She may not have finished typing.
+    expect becomes_true(1s, () => tab.count(css(".notebook input[inputmode]")) == 0)
+    tab.press("7")
     wait(5s)
-    expect not tab.is_visible("Convert from oars")
     expect not tab.has_text(css("body"), lost_text) and not tab.is_visible("Dismiss")
   })
 }

@@ -97,7 +97,8 @@ view NoteField(label: Str, saved: Noted?, on.write: Noted?) {
 }
 
 view Converter(id: Text, sight: Sight, partner: Str, pairs: [Pair], partners_tip: Noted?) {
-  var count: Noted? = none
+  var typed = ""
+  live count = parse_count(@typed)
   live mine = sight.half.unit_name
   live theirs = sight.partner_unit_name
 
@@ -105,10 +106,13 @@ view Converter(id: Text, sight: Sight, partner: Str, pairs: [Pair], partners_tip
     <p class="answer">"1 {@theirs.one} is " <b>{one_unit.text()}</b> " {@mine.many}."</p>
     <label>
       <span>"Convert from {@theirs.many}"</span>
-      <input type="number" min="1" max="9999" value={edit @count}/>
+      // This has nothing to save, and the page never warns of losing what's in a search field.
+      <input type="search" inputmode="numeric" autocomplete="off" value={edit @typed}/>
     </label>
     if @count is some(count) and conversion.convert(pairs, count) is some(range) {
       <p class="answer">"That's " <b>{range.text()}</b> " {@mine.many}."</p>
+    } else if @count is none and not @typed.is_blank() {
+      <p class="muted">"Enter a whole number from 1 to 9,999."</p>
     }
     <ConversionList
       id={id}
@@ -123,3 +127,5 @@ view Converter(id: Text, sight: Sight, partner: Str, pairs: [Pair], partners_tip
     </p>
   }
 }
+
+fn parse_count(typed: Str) -> Noted? { Noted.of(try typed.trim().to_int()) }
