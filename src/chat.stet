@@ -48,5 +48,6 @@ export mutation send_height(user: User, now: Now, edit db: State, id: Text, roun
     fail calls.invalid("That round is over, so your height wasn't sent.")
   }
 
+  // allow(slow-guard): the sentence is only a few words long.
   send(user, now, edit db, id, Subject.tip.sentence(sight.half.unit_name, sight.half.tip()))
 }
