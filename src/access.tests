@@ -215,6 +215,7 @@ fn play_games(host: TestClient, guest: TestClient, name: Str) {
   guest.send(Server.playing.take_back(id, 3))
   for landmark in Landmark.all { guest.send(Server.playing.survey(id, 3, landmark)) }
   guest.send(Server.playing.withdraw_suggestion(id, 3))
+  host.send(Server.playing.survey(id, 3, :mill))  // so that the guest has one to agree to
   make_plans(host, guest, id)
 }
 
