@@ -49,7 +49,7 @@ Planning:
 - A game's two surveys are shared. One costs neither a message nor a span, and messages are never rationed by round.
 - A survey is spent only when one builder suggests a landmark and the other agrees. A suggestion lapses when the round is built, or when either builder suggests another landmark. There's at most one survey in a round, and a landmark is surveyed only once.
 - Agreeing to a survey is refused if my partner is no longer suggesting the landmark that I was shown, and any new suggestion of theirs stands.
-- A press of "Survey it", "Agree" or "Drop the target" does nothing if what it answers changes during the press, or just before it. A click or a tap that comes just after the change gets a notice.
+- A press of "Survey it", "Agree" or "Drop the target" does nothing if what it answers changes during the press, or just before it. A tap on "Survey it" just after its landmark has changed gets a notice.
 - Taller landmarks come out of the mist in later rounds, and the tallest only in the last.
 - The notebook works only from what I type or fill into it. It never says whether my partner really read that, only that two surveys contradict each other or that no conversion fits. Either way it tells me to check the readings.
 - Noted readings, noted tips and all ends are whole numbers from 1 to 9,999. Typing anything else in a note rubs it out.
