@@ -6,15 +6,14 @@ import ../share/terms { Landmark }
 import ./account { joined, signed_in }
 import ./main { play }
 import ./notebook
-import ./notebook { begin_with_numbers_sent }
 import ./people { invited }
 import ./planning
-import ./planning { agree_on, ends_at }
 import ./playing
-import ./playing { play_round, sight_of }
 import ./chat
 import ./lobby
-import ./lobby { begin, begin_known_game }
+import ./scenes/games {
+  agree_on, begin, begin_known_game, begin_with_numbers_sent, ends_at, play_round, sight_of,
+}
 
 // This fails if a user can see or change what's another's, or use what's only for staff. It finds
 // each export by itself.

@@ -5,14 +5,13 @@ import ./account { joined, signed_in }
 import ./chat
 import ./chat { MessageText }
 import ./lobby
-import ./lobby { begin, code_of }
 import ./main { play }
 import ./notebook
-import ./notebook { begin_with_numbers_sent, saved_notes }
 import ./planning
-import ./planning { ends_at }
 import ./playing
-import ./playing { play_round, sight_of }
+import ./scenes/games {
+  begin, begin_with_numbers_sent, code_of, ends_at, play_round, saved_notes, sight_of,
+}
 
 with scenarios
 

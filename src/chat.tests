@@ -3,10 +3,9 @@ import test_tabs { css }
 import server/scenarios { becomes_true, wait }
 import ./account { joined, signed_in }
 import ./lobby
-import ./lobby { begin, begin_known_game }
 import ./main { play }
 import ./playing
-import ./playing { play_round, sight_of }
+import ./scenes/games { begin, begin_known_game, chat_log, play_round, sight_of, take_survey }
 
 with scenarios
 
@@ -37,7 +36,7 @@ test "one press sends a builder's height or reading, in their own unit" with tes
   play(() => {
     (ann, bo) = (joined("ann"), joined("bo"))
     id = begin(ann, bo)
-    for builder in [copy ann, copy bo] { builder.send(Server.playing.survey(id, 1, :mill)) }
+    take_survey(ann, bo, id, :mill)
     play_round(ann, bo, id, 1, -2)
     (tab, east) = (bo.open_tab("/games/{id}"), sight_of(bo, id))
     tab.click("Send my height")
@@ -111,9 +110,9 @@ test "a height that's sent as the round is built is either in that round or refu
         else => ann.post_call(Server.playing.place(id, 2, 0))
       })
 
-      messages = ann.send(Server.chat.messages(id)).map(it => "{it.round}: {it.text}")
+      messages = chat_log(ann, id)
       if replies[0].status() == 200 {
-        expect messages == ["2: My tip is at 35 oars."]
+        expect messages == ["round 2: My tip is at 35 oars."]
       } else {
         expect messages.is_empty() and replies[0].contains("That round is over")
       }

@@ -1,68 +1,18 @@
 // The screen at the finish. These scenes read the deal from the server's disk, as no builder can,
 // and work out from it what each figure should be.
-import json
-import json { Json }
 import test_tabs { BrowserTab, css }
 import server/scenarios { TestClient, becomes_true, stored_rows }
 import ./account { joined }
-import ./lobby { begin, begin_known_game }
 import ./main { play }
 import ./planning
-import ./planning { agree_on, ends_at }
 import ./playing
-import ./playing { play_round, sight_of }
+import ./scenes/games {
+  SavedDeal, agree_on, begin, begin_known_game, ends_at, finish, play_round, saved_deal,
+  take_survey,
+}
+import ./scenes/screens { coordinate, expect_true_levels, joints }
 
 with scenarios, test_tabs
-
-pub data SavedBank is Json { unit_name: Text, unit: Int, height: Int, meeting: Int }
-pub data SavedDeal is Json { west: SavedBank, east: SavedBank, skyline: Map<Text, Int> }
-data SavedBridge is Json { deal: SavedDeal }
-data SavedRow is Json { owner: Text, row: SavedBridge }
-
-pub fn saved_deal(id: Str) -> SavedDeal {
-  rows = stored_rows("bridges").map(stored => json.decode<SavedRow>(stored.value))
-  copy (rows.first_where(it => it.owner == id) else panic("no such game")).row.deal
-}
-
-// Plays a game of three spans to its end, with each tip `above` units over the dealt meeting.
-pub fn finish(host: TestClient, guest: TestClient, id: Str, above: Int) {
-  SavedDeal { west, east, .. } = saved_deal(id)
-  while not sight_of(host, id).is_finished() {
-    west_rise = (west.meeting + above - sight_of(host, id).half.tip()).clamp(-3, 3)
-    east_rise = (east.meeting + above - sight_of(guest, id).half.tip()).clamp(-3, 3)
-    play_round(host, guest, id, west_rise, east_rise)
-  }
-}
-
-pub fn coordinate(tab: BrowserTab, selector: Str, name: Str) -> F64 {
-  tab.attribute(css(selector), name)?.to_float() else panic("it has no such number")
-}
-
-// The y at which each joint of one half is drawn. Each deck has to run from one to the next.
-pub fn joints(tab: BrowserTab, side: Str) -> List<F64> {
-  found = List.filled_by(tab.count(css(".half.{side} circle")), index => {
-    coordinate(tab, ".half.{side} circle:nth-of-type({index + 1})", "cy")
-  })
-
-  for span in 1..found.size {
-    deck: Text = ".half.{side} .span:nth-of-type({span}) .deck"
-    expect (coordinate(tab, deck, "y1"), coordinate(tab, deck, "y2"))
-      == (found[span - 1], found[span])
-  }
-
-  found
-}
-
-// Each numbered line has to be where its height would be drawn, given where `height` is.
-pub fn expect_true_levels(tab: BrowserTab, height: Int, y: F64, per_unit: F64) {
-  labels = tab.texts(css(".level-label"))
-  expect labels.size >= 3
-  for index, label in labels {
-    level = label.to_int() else panic("it isn't a number")
-    line_y = coordinate(tab, ".level:nth-of-type({index + 1})", "y1")
-    expect ((y - line_y) / per_unit - F64(level - height)).abs() < 0.01
-  }
-}
 
 test "both builders are shown the miss, and what had been secret" {
   play(() => {
@@ -71,7 +21,7 @@ test "both builders are shown the miss, and what had been secret" {
     SavedDeal { west, east, skyline } = saved_deal(id)
     mill = skyline.get("mill") else panic("there's a mill")
     readings = ["{mill / west.unit} {west.unit_name}s", "{mill / east.unit} {east.unit_name}s"]
-    for builder in [copy ann, copy bo] { builder.send(Server.playing.survey(id, 1, :mill)) }
+    take_survey(ann, bo, id, :mill)
     tabs = [ann.open_tab("/games/{id}"), bo.open_tab("/games/{id}")]
     for index, tab in tabs {
       expect tab.texts(css(".surveys b")) == [readings[index]]

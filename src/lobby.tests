@@ -1,42 +1,12 @@
 import tasks
 import test_tabs { css, open_tab }
 import server/scenarios { TestClient, anonymous, becomes_true, kill, move_clock, start, wait }
-import ../share/terms { UnitName }
 import ./account { join_by_form, joined }
-import ./finish { finish, saved_deal }
 import ./main { play }
 import ./playing
-import ./playing { play_round, sight_of }
+import ./scenes/games { begin, code_of, finish, play_round, saved_deal }
 
 with scenarios
-
-pub fn code_of(host: TestClient, id: Str) -> Text {
-  host.send(Server.playing.board(id)).invitation_code
-}
-
-// Returns the id of a game that these two have just begun.
-pub fn begin(host: TestClient, guest: TestClient, spans: Spans = 3) -> Text {
-  guest.send(Server.lobby.join(code_of(host, host.send(Server.lobby.host(spans)))))
-}
-
-// Returns the id of a game of five spans. The host's heron is 5 pebbles and the guest's oar is 7,
-// and their banks are 62 herons and 35 oars. It's round 2, after two level spans, and they've just
-// read the mill as 16 herons and 11 oars. The tower would be 27 and 19. `west` and `east` give
-// the same two units other names.
-pub fn begin_known_game(
-  host: TestClient,
-  guest: TestClient,
-  west: UnitName = :heron,
-  east: UnitName = :oar,
-) -> Text {
-  names = [Int(west), (Int(east) - Int(west) - 1).floor_mod(UnitName.all.size)]
-  (units, banks, skyline) = ([8, 0], [46, 4, 3, 0], [9, 20, 9, 80])
-  for roll in units[..] + names + banks + skyline { Random.below.answer_next(roll) }
-  id = begin(host, guest, spans: 5)
-  play_round(host, guest, id, 0, 0)
-  for builder in [copy host, copy guest] { builder.send(Server.playing.survey(id, 2, :mill)) }
-  id
-}
 
 test "a host sends a link, and a newcomer joins by it" with test_tabs {
   play(() => {

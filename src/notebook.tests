@@ -5,12 +5,14 @@ import ../share/conversion
 import ../share/conversion { Pair }
 import ../share/terms { Rise, UnitName }
 import ./account { joined, signed_in }
-import ./chat
-import ./chat { MessageText }
-import ./lobby { begin, begin_known_game }
 import ./main { play }
 import ./playing
-import ./playing { play_round, sight_of }
+import ./scenes/games {
+  begin, begin_known_game, begin_with_numbers_sent, chat_log, play_round, saved_notes, say,
+  sight_of, take_survey,
+}
+import ./scenes/screens { conversions, endings, fields, fill_in_bos }
+import ./lobby
 
 with scenarios
 
@@ -18,9 +20,9 @@ test "the notebook converts by what was typed in it, and keeps that" with test_t
   play(() => {
     (ann, bo) = (joined("ann"), joined("bo"))
     id = begin(ann, bo)
-    for builder in [copy ann, copy bo] { builder.send(Server.playing.survey(id, 1, :mill)) }
+    take_survey(ann, bo, id, :mill)
     play_round(ann, bo, id, 0, 0)
-    for builder in [copy ann, copy bo] { builder.send(Server.playing.survey(id, 2, :tower)) }
+    take_survey(ann, bo, id, :tower)
     (tab, sight) = (ann.open_tab("/games/{id}"), sight_of(ann, id))
     expect tab.count(css(".answer")) == 0
 
@@ -60,7 +62,7 @@ test "a note belongs to one builder, in one game" {
 // Returns the id of a game that these two have begun by surveying the mill.
 fn begin_with_mill(ann: TestClient, bo: TestClient) -> Text {
   id = begin(ann, bo)
-  for builder in [copy ann, copy bo] { builder.send(Server.playing.survey(id, 1, :mill)) }
+  take_survey(ann, bo, id, :mill)
   id
 }
 
@@ -177,7 +179,7 @@ test "however the converter goes, and whatever is in it, nothing is said to be l
     (ann, bo) = (joined("ann"), joined("bo"))
     id = begin_known_game(ann, bo)
     play_round(ann, bo, id, 0, 0)
-    for builder in [copy ann, copy bo] { builder.send(Server.playing.survey(id, 3, :tower)) }
+    take_survey(ann, bo, id, :tower)
     tab = ann.open_tab("/games/{id}")
     tab.type("bo's mill reading", "11")
     tab.type("bo's tip in round 3", "35")
@@ -223,8 +225,6 @@ test "the converter's number outlasts a round and a reload, and isn't carried in
 }
 
 // ## Conversions
-
-fn conversions(tab: BrowserTab) -> List<Text> { tab.texts(css(".conversions b")) }
 
 test "each builder's notebook lists the conversions that fit, with their own unit first"
     with test_tabs {
@@ -301,8 +301,6 @@ test "the tip's field is blank in a new round, whatever was typed or is still on
 
 // ## Endings
 
-fn endings(tab: BrowserTab) -> List<Text> { tab.texts(css(".conversions .ending")) }
-
 test "with a noted tip, each conversion has an ending until the round is built" with test_tabs {
   play(() => {
     (ann, bo) = (joined("ann"), joined("bo"))
@@ -333,8 +331,7 @@ test "with a noted tip, each conversion has an ending until the round is built" 
       expect conversions(tab).size == 2 and endings(tab).is_empty()
     }
 
-    bo.send(Server.playing.survey(id, 3, :tower))
-    ann.send(Server.playing.survey(id, 3, :tower))
+    take_survey(bo, ann, id, :tower)
     expect becomes_true(5s, () => host.texts(css(".surveys b")) == ["16 herons", "27 herons"])
     host.type("bo's tower reading", "19")
     host.type("bo's tip in round 3", "37")
@@ -396,25 +393,6 @@ test "each ending is shown in full, clear of its button, on a phone and on a des
 
 // ## Filling in
 
-pub fn say(builder: TestClient, id: Str, texts: [MessageText]) {
-  for text in texts { builder.send(Server.chat.send(id, text)) }
-}
-
-// Returns the id of the known game, once both builders have sent their height and mill reading.
-pub fn begin_with_numbers_sent(ann: TestClient, bo: TestClient) -> Text {
-  id = begin_known_game(ann, bo)
-  say(ann, id, ["My tip is at 62 herons.", "I make the mill 16 herons."])
-  say(bo, id, ["My tip is at 35 oars.", "I make the mill 11 oars."])
-  id
-}
-
-// All of a builder's notes, as in ["mill 11", "tip 35"].
-pub fn saved_notes(builder: TestClient, id: Str) -> List<Text> {
-  var found = builder.send(Server.notebook.notes(id)).map(it => "{it.landmark.name} {it.heard}")
-  if builder.send(Server.notebook.tip(id)) is some(height) { found.push("tip {height}") }
-  found
-}
-
 test "a number that the partner hasn't sent isn't filled in, and its note stays" {
   play(() => {
     (ann, bo) = (joined("ann"), joined("bo"))
@@ -446,7 +424,7 @@ test "a tip from an earlier round isn't filled in, nor a reading from before its
     expect saved_notes(ann, id) == ["mill 11", "tip 35"]
 
     play_round(ann, bo, id, -2, 2)
-    for builder in [copy ann, copy bo] { builder.send(Server.playing.survey(id, 3, :tower)) }
+    take_survey(ann, bo, id, :tower)
     ann.send(Server.notebook.write(:mill, id, none))
     expect ann.send(Server.notebook.fill_in(id, 3)) == [:tip, :reading(:tower)]
     expect saved_notes(ann, id) == ["mill 11"]
@@ -527,14 +505,6 @@ test "filling in while the round is being built notes all or nothing, and no tip
 
 // ## The button that fills in
 
-const fill_in_bos = "Fill in bo's numbers"
-
-// What each of the notebook's notes shows, with the tip last.
-fn fields(tab: BrowserTab, partner: Str, landmarks: [Landmark], round: Int) -> List<Text> {
-  landmarks.map(landmark => tab.value("{partner}'s {landmark.name} reading"))
-    + [tab.value("{partner}'s tip in round {round}")]
-}
-
 test "one press fills in the partner's numbers, round after round, and they see nothing of it"
     with test_tabs {
   set_time_limit(2m)
@@ -566,7 +536,7 @@ test "one press fills in the partner's numbers, round after round, and they see 
     play_round(ann, bo, id, -2, 2)
     wait(5s)
     expect fields(host, "bo", [:mill], 3) == ["11", ""]
-    for builder in [copy ann, copy bo] { builder.send(Server.playing.survey(id, 3, :tower)) }
+    take_survey(ann, bo, id, :tower)
     wait(5s)
     guest.click("Send my height")
     guest.click("Send tower reading")
@@ -629,7 +599,7 @@ test "the button is there before a survey, and says what the partner hasn't sent
     wait(1s)
     expect fields(host, "bo", [], 1) == ["{sight_of(bo, id).half.bank}"]
 
-    for builder in [copy ann, copy bo] { builder.send(Server.playing.survey(id, 1, :mill)) }
+    take_survey(ann, bo, id, :mill)
     play_round(ann, bo, id, 0, 0)
     wait(10s)
     host.click(fill_in_bos)
@@ -686,11 +656,6 @@ test "on a phone, the button has room for a long name" with test_tabs {
 
 const round_is_over = "That round is over, so your height wasn't sent."
 
-// Each message, as in "round 2: Hello".
-fn chat_log(builder: TestClient, id: Str) -> List<Text> {
-  builder.send(Server.chat.messages(id)).map(it => "round {it.round}: {it.text}")
-}
-
 test "a height that arrives after its round is refused at no cost, and can be sent afresh"
     with test_tabs {
   set_time_limit(2m)
@@ -698,7 +663,7 @@ test "a height that arrives after its round is refused at no cost, and can be se
     (ann, bo) = (joined("ann"), joined("bo"))
     id = begin_known_game(ann, bo)
     play_round(ann, bo, id, 0, 0)
-    for builder in [copy ann, copy bo] { builder.send(Server.playing.survey(id, 3, :tower)) }
+    take_survey(ann, bo, id, :tower)
     say(bo, id, ["I make the mill 11 oars.", "I make the tower 19 oars."])
     play_round(ann, bo, id, 0, 0)
     bo.send(Server.playing.place(id, 4, 3))

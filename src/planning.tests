@@ -1,28 +1,19 @@
 import tasks
 import test_tabs { BrowserTab, css }
 import server/scenarios { TestClient, becomes_true, kill, start, stored_rows, wait }
-import ../share/conversion { Noted }
 import ../share/terms { Side }
 import ./account { joined, signed_in }
-import ./finish { coordinate, expect_true_levels, joints }
 import ./lobby
-import ./lobby { begin, begin_known_game }
 import ./main { play }
 import ./notebook
 import ./plan { Plan, Proposal }
 import ./playing
-import ./playing { play_round }
+import ./scenes/games { agree_on, begin, begin_known_game, ends_at, play_round }
+import ./scenes/screens { coordinate, expect_true_levels, joints }
 
 with scenarios
 
-pub fn ends_at(west: Noted, east: Noted) -> Ends { Ends { west, east } }
-
 fn plan_of(builder: TestClient, id: Str) -> Plan { builder.send(Server.playing.board(id)).plan }
-
-pub fn agree_on(proposer: TestClient, partner: TestClient, id: Str, ends: Ends) {
-  proposer.send(Server.planning.propose(id, ends))
-  partner.send(Server.planning.agree(id, ends))
-}
 
 test "a proposal becomes the target only when the other builder agrees to those numbers" {
   play(() => {

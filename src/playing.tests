@@ -3,32 +3,12 @@ import test_tabs { BrowserTab, css, open_blank_tab }
 import server/scenarios { TestClient, becomes_true, kill, start, wait }
 import ./account { joined, signed_in }
 import ./chat
-import ./finish { coordinate, expect_true_levels, joints }
 import ./lobby
-import ./lobby { begin, begin_known_game }
 import ./main { play }
+import ./scenes/games { begin, begin_known_game, play_round, sight_of }
+import ./scenes/screens { coordinate, expect_true_levels, joints, open_on_phone }
 
 with scenarios
-
-pub fn sight_of(builder: TestClient, id: Str) -> Sight {
-  builder.send(Server.playing.board(id)).sight
-}
-
-pub fn play_round(host: TestClient, guest: TestClient, id: Str, west: Rise, east: Rise) {
-  round = sight_of(host, id).round()
-  host.send(Server.playing.place(id, round, west))
-  guest.send(Server.playing.place(id, round, east))
-}
-
-// Opens a game on a touch screen, which is tall enough to show every button without scrolling.
-pub fn open_on_phone(builder: TestClient, id: Str) -> BrowserTab {
-  builder.open_tab("/", browser: "phone").close()
-  tab = open_blank_tab(browser: "phone")
-  tab.add_touch_screen()
-  tab.resize(390, 2_000)
-  tab.visit("/games/{id}")
-  tab
-}
 
 test "each builder sees their own spans, and only that the other has placed" {
   play(() => {

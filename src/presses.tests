@@ -3,12 +3,11 @@
 import test_tabs
 import server/scenarios { wait }
 import ./account { joined }
-import ./lobby { begin_known_game }
 import ./main { play }
 import ./planning
-import ./planning { agree_on, ends_at }
 import ./playing
-import ./playing { open_on_phone, play_round }
+import ./scenes/games { agree_on, begin_known_game, ends_at, play_round }
+import ./scenes/screens { open_on_phone }
 
 with scenarios
 

@@ -12,11 +12,10 @@ import ./chat
 import ./deal
 import ./deal { Deal }
 import ./lobby
-import ./lobby { code_of }
 import ./main { play }
 import ./people { invited }
-import ./playing { play_round }
 import ./notebook
+import ./scenes/games { code_of, play_round, take_survey }
 
 // Random numbers that are noted down, so that a server can be given the same ones.
 shared type Dice { rng: random.Rng, rolls: List<Int> = [] }
@@ -124,11 +123,8 @@ test "no route tells a builder anything of the deal but their own numbers" with 
       return partner.send(Server.playing.place(id, 1, 2))
     }
 
-    for index, landmark in surveyed {
-      for surveyor in [copy partner, copy builder] {
-        surveyor.send(Server.playing.survey(id, index + 1, landmark))
-      }
-
+    for landmark in surveyed {
+      take_survey(partner, builder, id, landmark)
       play_round(west, east, id, 1, -2)
     }
 
