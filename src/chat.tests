@@ -1,3 +1,4 @@
+// The conversation. "Send my height" has its own tests, in sending_heights.tests.
 import tasks
 import test_tabs { css }
 import server/scenarios { becomes_true, wait }
@@ -5,7 +6,7 @@ import ./account { joined, signed_in }
 import ./lobby
 import ./main { play }
 import ./playing
-import ./scenes/games { begin, begin_known_game, chat_log, play_round, sight_of, take_survey }
+import ./scenes/games { begin, play_round, sight_of }
 
 with scenarios
 
@@ -29,23 +30,6 @@ test "builders talk through every round, and after the finish" with test_tabs {
     expect guest.texts(css(".message"))
       == ["ann: <b>Hello</b>", "You: Hi", "You: Last one", "ann: Oh"]
     expect host.value("Message") == "Oh n"
-  })
-}
-
-test "one press sends a builder's height or reading, in their own unit" with test_tabs {
-  play(() => {
-    (ann, bo) = (joined("ann"), joined("bo"))
-    id = begin(ann, bo)
-    take_survey(ann, bo, id, :mill)
-    play_round(ann, bo, id, 1, -2)
-    (tab, east) = (bo.open_tab("/games/{id}"), sight_of(bo, id))
-    tab.click("Send my height")
-    wait(1s)
-    tab.click("Send mill reading")
-    expect ann.send(Server.chat.messages(id)).map(message => message.text) == [
-      "My tip is at {east.half.bank - 2} {east.half.unit_name.many}.",
-      "I make the mill {east.readings[0].height} {east.half.unit_name.many}.",
-    ]
   })
 }
 
@@ -95,27 +79,6 @@ test "messages that are sent at once all arrive" {
       messages = builders[0].send(Server.chat.messages(id))
       expect messages.map(it => "{it.text} {it.side.name}").sorted()
         == ["0 west", "1 east", "2 west", "3 east"]
-    })
-  })
-}
-
-test "a height that's sent as the round is built is either in that round or refused" {
-  play(() => {
-    simulate(only: [], () => {
-      (ann, bo) = (joined("ann"), joined("bo"))
-      id = begin_known_game(ann, bo)
-      bo.send(Server.playing.place(id, 2, 3))
-      replies = tasks.map_index(2, i => match i {
-        0 => bo.post_call(Server.chat.send_height(id, 2))
-        else => ann.post_call(Server.playing.place(id, 2, 0))
-      })
-
-      messages = chat_log(ann, id)
-      if replies[0].status() == 200 {
-        expect messages == ["round 2: My tip is at 35 oars."]
-      } else {
-        expect messages.is_empty() and replies[0].contains("That round is over")
-      }
     })
   })
 }
