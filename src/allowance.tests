@@ -123,10 +123,10 @@ test "free calls of any kind stop adding to the server, and play goes on two day
   play(() => {
     (ann, bo) = (joined("ann"), joined("bo"))
     id = begin(ann, bo)
-    for _ in 0..1_500 { expect make_free_calls(ann, id) == 10 }
-    for _ in 0..500 {
-      if make_free_calls(ann, id) == 0 { break }
-    }
+
+    // Dealing the game was the first of her 16,000 changes.
+    for _ in 0..1_599 { expect make_free_calls(ann, id) == 10 }
+    expect make_free_calls(ann, id) == 9
 
     rows = stored_rows().size
     kill()

@@ -1,6 +1,6 @@
 #!/usr/bin/env python3
-# One account notes a tip 100,000 times on the built server. The first 15,000 have to be accepted,
-# and at most 20,000 in all. She can then still read, and her partner can still play.
+# One account notes a tip 100,000 times on the built server. Dealing the game was the first of her
+# 16,000 changes, so just 15,999 are accepted. She can then still read, and her partner can play.
 import http.client, json, os, re, subprocess, time, uuid
 
 port = int(os.environ["PORT"])
@@ -49,7 +49,7 @@ def flood():
         ann.post("notebook/write_tip", id=game, round=1, heard=35)[0] for _ in range(100_000)
     ]
     accepted = statuses.count(200)
-    assert 15_000 <= accepted <= 20_000, f"{accepted} were accepted"
+    assert accepted == 15_999, f"{accepted} were accepted"
     assert statuses == [200] * accepted + [429] * (100_000 - accepted)
 
     bo.connection.close()  # It may have been idle for too long, and opens again by itself.
