@@ -5,7 +5,6 @@ import server/scenarios { becomes_true, wait }
 import ./account { joined, signed_in }
 import ./lobby
 import ./main { play }
-import ./playing
 import ./scenes/games { begin, play_round, sight_of }
 
 with scenarios

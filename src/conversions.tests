@@ -91,6 +91,30 @@ test "when no exact meeting is in reach, the ending is the nearest miss" with te
   })
 }
 
+test "a last survey of the crag leaves one conversion, too late for an exact meeting"
+    with test_tabs {
+  play(() => {
+    (ann, bo) = (joined("ann"), joined("bo"))
+    id = begin_known_game(ann, bo)
+    say(bo, id, ["I make the mill 11 oars."])
+    for _ in 2..5 { play_round(ann, bo, id, 0, 0) }
+    take_survey(ann, bo, id, :crag)
+    say(bo, id, ["I make the crag 57 oars.", "My tip is at 35 oars."])
+    tab = ann.open_tab("/games/{id}")
+    expect tab.texts(css(".surveys b")) == ["16 herons", "80 herons"]
+    expect tab.is_visible("0 of 2 left")
+    for title in ["Willow", "Tower"] {
+      expect tab.has_text(css("li[aria-label={title}]"), "No surveys left")
+    }
+
+    tab.click(fill_in_bos)
+    wait(1s)
+    expect tab.texts(css(".answer")) == ["1 oar is between 1.37 and 1.43 herons."]
+    expect conversions(tab) == ["7 herons = 5 oars"]
+    expect endings(tab) == ["End at 59 herons and 38 oars: not exact"]
+  })
+}
+
 test "each ending is shown in full, clear of its button, on a phone and on a desktop"
     with test_tabs {
   set_time_limit(2m)

@@ -9,6 +9,39 @@ import ./scenes/games { begin_known_game, play_round, take_survey }
 
 with scenarios
 
+test "the converter takes a whole number from 1 to 9,999, and explains any other" with test_tabs {
+  play(() => {
+    ann = joined("ann")
+    tab = ann.open_tab("/games/{begin_known_game(ann, joined("bo"))}")
+    tab.type("bo's mill reading", "11")
+    tab.type("Convert from oars", "9999")
+    expect tab.is_visible("That's between 13332.00 and 15453.00 herons.")
+    tab.type("Convert from oars", " 35 ")
+    expect tab.is_visible("That's between 46.66 and 54.10 herons.")
+    for typed in ["0", ""] {
+      tab.type("Convert from oars", typed)
+      expect tab.count(css(".answer")) == 1
+      expect tab.is_visible("Enter a whole number from 1 to 9,999.") == (typed == "0")
+    }
+  })
+}
+
+test "the converter's number is still there once a mistyped reading is mended" with test_tabs {
+  play(() => {
+    (ann, bo) = (joined("ann"), joined("bo"))
+    id = begin_known_game(ann, bo)
+    play_round(ann, bo, id, 0, 0)
+    take_survey(ann, bo, id, :tower)
+    tab = ann.open_tab("/games/{id}")
+    tab.type("bo's mill reading", "11")
+    tab.type("Convert from oars", "35")
+    tab.type("bo's tower reading", "91")
+    expect tab.count(css(".answer")) == 0
+    tab.type("bo's tower reading", "19")
+    expect tab.value("Convert from oars") == "35" and tab.count(css(".answer")) == 2
+  })
+}
+
 const lost_text = "may not have been saved"
 
 test "when the partner ends the game, a builder is warned of an unsent end, and not of the converter"

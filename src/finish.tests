@@ -114,6 +114,22 @@ test "an exact meeting is celebrated" {
   })
 }
 
+test "builders who stay level are shown a wide miss, and can still talk it over" {
+  play(() => {
+    (ann, bo) = (joined("ann"), joined("bo"))
+    id = begin_known_game(ann, bo)
+    for _ in 2..=5 { play_round(ann, bo, id, 0, 0) }
+    for (builder, whose) in [(ann, "Your"), (bo, "ann's")] {
+      tab = builder.open_tab("/games/{id}")
+      expect tab.texts(css("h1")) == ["Two fine diving boards"]
+      expect tab.is_visible("You missed by 65 pebbles. {whose} half ended higher.")
+      expect tab.texts(css("dt"))[1] == "The nearest exact meeting"
+      expect tab.texts(css("dd"))[1] == "280 pebbles: 56 herons, 40 oars"
+      expect tab.is_visible("The bridge is finished, but you can still talk it over.")
+    }
+  })
+}
+
 // Builds the known game to 57 herons and 38 oars, which are 285 and 266 pebbles.
 fn miss_by_19(host: TestClient, guest: TestClient, id: Str) {
   play_round(host, guest, id, -2, 0)

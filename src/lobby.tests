@@ -4,7 +4,7 @@ import server/scenarios { TestClient, anonymous, becomes_true, kill, move_clock,
 import ./account { join_by_form, joined }
 import ./main { play }
 import ./playing
-import ./scenes/games { begin, code_of, finish, play_round, saved_deal }
+import ./scenes/games { begin, begin_known_game, code_of, finish, play_round, saved_deal }
 
 with scenarios
 
@@ -94,6 +94,17 @@ test "someone who comes too late, or to another's game, is told so" with test_ta
     expect tab.texts(css("h1")) == ["Someone else has already joined that game."]
     tab.visit("/games/{id}")
     expect tab.texts(css("h1")) == ["You have no such game."] and tab.count(css(".brand")) == 1
+  })
+}
+
+test "a builder who opens the invitation again is led to their game" with test_tabs {
+  play(() => {
+    (ann, bo) = (joined("ann"), joined("bo"))
+    id = begin_known_game(ann, bo)
+    tab = bo.open_tab("/join/{code_of(ann, id)}")
+    expect tab.texts(css("h1")) == ["You're in this game"]
+    tab.click("Go to the game")
+    expect tab.address() == "/games/{id}" and tab.is_visible("Round 2 of 5")
   })
 }
 

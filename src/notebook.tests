@@ -6,7 +6,7 @@ import ../share/conversion { Pair }
 import ./account { joined }
 import ./main { play }
 import ./playing
-import ./scenes/games { begin, play_round, sight_of, take_survey }
+import ./scenes/games { begin, begin_known_game, play_round, saved_notes, sight_of, take_survey }
 
 with scenarios
 
@@ -88,6 +88,23 @@ test "a note that couldn't be saved doesn't stay in its field" with test_tabs {
     wait(1m)
     expect ann.send(Server.notebook.notes(id)) == [Note { landmark: :mill, heard: 21 }]
     expect tab.value("bo's mill reading") == "21"
+  })
+}
+
+test "a note that's still on its way doesn't show in another game" with test_tabs {
+  play(() => {
+    (ann, bo) = (joined("ann"), joined("bo"))
+    (id, other_id) = (begin_known_game(ann, bo), begin_known_game(ann, bo))
+    ann.send(Server.notebook.write(:mill, other_id, 12))
+    tab = ann.open_tab("/games/{id}")
+    tab.set_network(:late_request(10s), only: "/_calls/notebook/write")
+    tab.type("bo's mill reading", "8")
+    tab.click("Meet in the Middle")
+    tab.click(css("a[href='/games/{other_id}']"))
+    expect tab.value("bo's mill reading") == "12"
+    wait(30s)
+    expect tab.value("bo's mill reading") == "12"
+    expect saved_notes(ann, id) == ["mill 8"] and saved_notes(ann, other_id) == ["mill 12"]
   })
 }
 

@@ -267,6 +267,22 @@ test "a builder's picture marks their end, and they alone are warned about their
   })
 }
 
+test "a placed span is drawn as unbuilt after a reload, until it's taken back" with test_tabs {
+  play(() => {
+    (ann, bo) = (joined("ann"), joined("bo"))
+    id = begin_known_game(ann, bo)
+    agree_on(ann, bo, id, ends_at(56, 40))
+    tab = bo.open_tab("/games/{id}")
+    tab.click("Raise by 2")
+    tab.click("Place span 2")
+    tab.reload()
+    expect tab.count(css(".planned")) == 1 and tab.texts(css("text.figure")) == ["37", "35", "35"]
+    expect tab.texts(css(".target text")) == ["40", "5 oars to go up"]
+    tab.click("Take it back")
+    expect tab.count(css(".planned")) == 0 and tab.texts(css("text.figure")) == ["35", "35"]
+  })
+}
+
 test "a target that's far off is marked at the picture's edge, and leaves its scale alone"
     with test_tabs {
   play(() => {
