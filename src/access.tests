@@ -11,8 +11,9 @@ import ./planning
 import ./playing
 import ./chat
 import ./lobby
+import ./scenes/every_route { leave_games_at_each_stage, try_everything }
 import ./scenes/games {
-  agree_on, begin, begin_known_game, begin_with_numbers_sent, ends_at, play_round, sight_of,
+  agree_on, begin, begin_known_game, begin_with_numbers_sent, ends_at, play_round,
 }
 
 // This fails if a user can see or change what's another's, or use what's only for staff. It finds
@@ -154,14 +155,13 @@ const only_for_admins = """
   """
 
 // This is called for each of two users, on one server. If the test can't make an export work, it
-// prints a line to add here, and a release waits for that.
+// prints a line to add, here or in scenes/every_route.tests, and a release waits for that.
 fn set_up_users(name: Str) -> Customer {
   (user, signed_out, admin) = (joined(name), joined("old-{name}"), signed_in("admin"))
   expect signed_out.post("/_calls/sign_out", "").status() == 204
   ((clerk, _), (leaver, leaver_id)) =
     (invited("clerk-{name}", :staff), invited("left-{name}", :staff))
-  _ = user.send(Server.lobby.host(3))
-  play_games(leaver, user, name)
+  leave_games_at_each_stage(leaver, user, "Hello from {name}")
   Customer {
     people: [user],
     staff: [copy admin, copy clerk],  // They may see every user's data.
@@ -169,62 +169,4 @@ fn set_up_users(name: Str) -> Customer {
     refused: [(signed_out, "/_calls/account/my_name"), (clerk, only_for_admins)],
     leavers: [(leaver, admin.new_call(Server.people.set_disabled(leaver_id, true)))],
   }
-}
-
-// Makes each call once, since two_worlds can't make up all of their arguments. It returns the id of
-// a game in which both have placed one span.
-pub fn try_everything(host: TestClient, guest: TestClient) -> Text {
-  guest.send(Server.lobby.cancel(guest.send(Server.lobby.host(3))))
-  finished_id = begin(guest, host)
-  for _ in 0..3 { play_round(guest, host, finished_id, 0, 0) }
-  _ = guest.send(Server.lobby.rematch(finished_id, 3))
-  id = begin(host, guest)
-  guest.send(Server.notebook.write_tip(id, 1, 35))
-  _ = guest.send(Server.notebook.fill_in(id, 1))
-  guest.send(Server.chat.send_height(id, 1))
-  guest.send(Server.playing.take_back(id, 1))
-  guest.send(Server.playing.survey(id, 1, :willow))
-  guest.send(Server.playing.withdraw_suggestion(id, 1))
-  host.send(Server.playing.survey(id, 1, :willow))
-  guest.send(Server.playing.agree_to_survey(id, 1, :willow))
-  make_plans(host, guest, id)
-  play_round(host, guest, id, 1, -2)
-  id
-}
-
-// Leaves a game in its last round, and two finished ones, of which one has had its rematch.
-fn play_games(host: TestClient, guest: TestClient, name: Str) {
-  finished_ids = [begin(host, guest), begin(host, guest)]
-  for id in finished_ids {
-    guest.send(Server.playing.survey(id, 1, :willow))
-    host.send(Server.playing.survey(id, 1, :mill))
-    guest.send(Server.playing.agree_to_survey(id, 1, :mill))
-    for _ in 0..3 { play_round(host, guest, id, 0, 0) }
-  }
-
-  id = guest.send(Server.lobby.rematch(finished_ids[0], 3))
-  for _ in 0..2 { play_round(host, guest, id, 0, 0) }
-  guest.send(Server.chat.send(id, "Hello from {name}"))
-  guest.send(Server.chat.send_height(id, 3))
-  guest.send(Server.notebook.write(:mill, id, 12))
-  guest.send(Server.notebook.write_tip(id, 3, 35))
-  host.send(Server.chat.send(id, "My tip is at 36 {sight_of(host, id).half.unit_name.many}."))
-  _ = guest.send(Server.notebook.fill_in(id, 3))
-  guest.send(Server.playing.place(id, 3, 2))
-  guest.send(Server.playing.take_back(id, 3))
-  for landmark in Landmark.all { guest.send(Server.playing.survey(id, 3, landmark)) }
-  guest.send(Server.playing.withdraw_suggestion(id, 3))
-  host.send(Server.playing.survey(id, 3, :mill))  // so that the guest has one to agree to
-  make_plans(host, guest, id)
-}
-
-// The guest takes each step once. That leaves a target, and a proposal of the host's.
-fn make_plans(host: TestClient, guest: TestClient, id: Str) {
-  ends = ends_at(56, 40)
-  guest.send(Server.planning.propose(id, ends))
-  guest.send(Server.planning.withdraw(id, ends))
-  agree_on(host, guest, id, ends)
-  guest.send(Server.planning.drop_target(id, ends))
-  agree_on(host, guest, id, ends)
-  host.send(Server.planning.propose(id, ends))
 }

@@ -6,7 +6,6 @@ import server/scenarios { Reply, TestClient, anonymous }
 import server/two_worlds
 import ../share/conversion { Noted }
 import ../share/terms { Landmark, Side }
-import ./access { try_everything }
 import ./account { joined, signed_in }
 import ./chat
 import ./deal
@@ -15,6 +14,7 @@ import ./lobby
 import ./main { play }
 import ./people { invited }
 import ./notebook
+import ./scenes/every_route { try_everything }
 import ./scenes/games { code_of, play_round, take_survey }
 
 // Random numbers that are noted down, so that a server can be given the same ones.
