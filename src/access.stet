@@ -8,7 +8,7 @@ import ../share/invitation_code
 import ../share/reveal { Reveal }
 import ../share/sight { Sight }
 import ../share/terms { Side }
-import ./bridge { Bridge }
+import ./bridge { Bridge, RoundCall, already_finished }
 import ./plan { Plan }
 import ./state { Game, Message, State }
 
@@ -74,6 +74,33 @@ pub fn own<T: Copy + Owned>(user: User, row: Private<T>) -> T? {
   copy try row.read(private_rows.read_as(user.id))
 }
 
+// ## When a builder may act
+// Each of these three asks all that the one above it does, and more.
+
+// This lets a finished game through, so it's for what builders may still do then, such as talking.
+pub fn Seat.check_joined_and_not_abandoned(self) {
+  if @game.guest_id is none { fail calls.invalid("Wait for a partner to join first.") }
+  if @game.abandoned_by is not none { fail calls.invalid("This game has been abandoned.") }
+}
+
+// This is for what they may do in any round, until the finish.
+pub fn Seat.check_under_way(self, db: State) {
+  @check_joined_and_not_abandoned()
+  if @bridge(db).is_finished() { fail calls.invalid(already_finished) }
+}
+
+// This is for what only makes sense in the round that the builder was looking at.
+pub fn Seat.check_round(self, db: State, call: RoundCall, round: Int) {
+  if call is :send_height {
+    // Its sender is told that a late height wasn't sent, even if the game has been abandoned since.
+    @bridge(db).check_round(call, round)
+    @check_joined_and_not_abandoned()
+  } else {
+    @check_joined_and_not_abandoned()
+    @bridge(db).check_round(call, round)
+  }
+}
+
 // ## A game's own rows
 
 // Looks inside a row that belongs to this seat's game. It panics for any other. It's private,
@@ -102,19 +129,9 @@ pub fn Seat.sight(self, db: State) -> Sight {
 
 pub fn Seat.reveal(self, db: State) -> Reveal? { @bridge(db).reveal() }
 
-pub fn Seat.check_in_play(self) {
-  if @game.guest_id is none { fail calls.invalid("Wait for a partner to join first.") }
-  if @game.abandoned_by is not none { fail calls.invalid("This game has been abandoned.") }
-}
-
-pub fn Seat.check_under_way(self, db: State) {
-  @check_in_play()
-  if @sight(db).is_finished() { fail calls.invalid("This bridge is already finished.") }
-}
-
 // Saves the bridge as `make_move` leaves it. That is given the side that this builder plays.
 pub fn Seat.move(self, edit db: State, make_move: fn(edit Bridge, Side) fails calls.CallError) {
-  @check_in_play()
+  @check_joined_and_not_abandoned()
   var bridge = @bridge(db)
   make_move(edit bridge, @side)
   db.bridges.put(@id, Private(@id, bridge))

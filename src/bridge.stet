@@ -1,5 +1,6 @@
 // The game itself, with no accounts or storage in it. Its fields are private, so the rest of the
 // server can only make legal moves, and see what showing.stet shows.
+part rounds
 part showing
 part surveying
 
@@ -65,14 +66,6 @@ fn Bridge.gap(self) -> Int {
   @tip(:west) * @deal.west.unit - @tip(:east) * @deal.east.unit
 }
 
-// Each move names the round that its builder was looking at, since their screen may be behind.
-fn Bridge.check_round(self, round: Int) {
-  if @is_finished() { fail calls.invalid("This bridge is already finished.") }
-  if round != @round() {
-    fail calls.invalid("That round is over. Have a look at the new one before you move.")
-  }
-}
-
 pub fn Bridge.place(edit self, side: Side, round: Int, rise: Rise) {
   claim succeeds == (not old @is_finished() and round == old @round() and not old @has_placed(side))
   claim if fails { identical(self, old self) }
@@ -82,7 +75,7 @@ pub fn Bridge.place(edit self, side: Side, round: Int, rise: Rise) {
     @tip(side) == old @tip(side) + rise and @tip(first.side) == old @tip(first.side) + first.rise
   }
 
-  @check_round(round)
+  @check_round(:move, round)
   if @has_placed(side) {
     fail calls.invalid("You've already placed this span. Take it back if you want to change it.")
   }
@@ -104,11 +97,7 @@ pub fn Bridge.take_back(edit self, side: Side, round: Int) {
   claim succeeds == (not old @is_finished() and round == old @round())
   claim if succeeds { not @has_placed(side) }
 
-  if 1 <= round < @round() {
-    fail calls.invalid("Your partner has placed their span too, so yours is already built.")
-  }
-
-  @check_round(round)
+  @check_round(:take_back, round)
   if @has_placed(side) { @placed = none }
 }
 

@@ -34,7 +34,7 @@ export query notes(user: User, db: State, id: Text) -> List<Note> {
 
 // With none for `heard`, this rubs the note out.
 export mutation write(user: User, edit db: State, landmark: Landmark, id: Text, heard: Noted?) {
-  access.seat(db, user, id).check_in_play()
+  access.seat(db, user, id).check_joined_and_not_abandoned()
   key = (user.id, id, Text(landmark.name))
   if heard is some(reading) {
     db.notes.put(key, Private(user.id, reading))
@@ -62,18 +62,11 @@ export query tip(user: User, db: State, id: Text) -> Noted? {
 // With none for `heard`, this rubs the note out. `round` is the one that the builder was looking
 // at.
 export mutation write_tip(user: User, edit db: State, id: Text, round: Int, heard: Noted?) {
-  check_round(access.seat(db, user, id), db, round)
+  access.seat(db, user, id).check_round(db, :note_tip, round)
   if heard is some(height) {
     db.tip_notes.put((user.id, id), Private(user.id, TipNote { round, heard: height }))
   } else {
     db.tip_notes.remove((user.id, id))
-  }
-}
-
-fn check_round(seat: Seat, db: State, round: Int) {
-  seat.check_under_way(db)
-  if round != seat.sight(db).round() {
-    fail calls.invalid("That round is over, so your partner's tip may have moved.")
   }
 }
 
@@ -82,7 +75,7 @@ fn check_round(seat: Seat, db: State, round: Int) {
 // they haven't sent, whose notes stay as they were.
 export mutation fill_in(user: User, edit db: State, id: Text, round: Int) -> List<Subject> {
   seat = access.seat(db, user, id)
-  check_round(seat, db, round)
+  seat.check_round(db, :note_tip, round)
   (sight, messages) = (seat.sight(db), chat.messages(user, db, id))
   unsent = fill_in_readings(edit db.notes, user, id, sight, messages)
   height = last_sent(messages, sight, :tip) else return [Subject.tip] + unsent

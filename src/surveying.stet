@@ -20,7 +20,7 @@ pub fn Bridge.survey(edit self, side: Side, round: Int, landmark: Landmark) {
       and old @surveys.size < 2
       and every taken in old @surveys { taken.landmark != landmark and taken.round != round })
 
-  @check_round(round)
+  @check_round(:move, round)
   check_open(@sight(side).prospect(landmark))
   if @suggestion == Suggestion { side: side.other(), landmark } {
     @surveys.push(Survey { landmark, round })
@@ -35,7 +35,7 @@ pub fn Bridge.survey(edit self, side: Side, round: Int, landmark: Landmark) {
 pub fn Bridge.agree_to_survey(edit self, side: Side, round: Int, shown: Landmark) {
   claim @follows(old self, side)
 
-  @check_round(round)
+  @check_round(:move, round)
   if @suggested_by(side.other()) != shown {
     fail calls.invalid("Your partner is no longer suggesting the {shown.name}.")
   }
@@ -56,7 +56,7 @@ fn check_open(prospect: Prospect) {
 pub fn Bridge.withdraw_suggestion(edit self, side: Side, round: Int) {
   claim @follows(old self, side)
 
-  @check_round(round)
+  @check_round(:move, round)
   if @suggestion?.side == side { @suggestion = none }
 }
 
