@@ -13,9 +13,12 @@ import ./access
 import ./access { Seat }
 import ./chat
 import ./chat { Message }
+import ./sent_numbers { last_sent }
 import ./state { State, TipNote }
 
 pub data Note { landmark: Landmark, heard: Noted }
+
+type SavedReadings = store.Table<(Text, Text, Text), Private<Noted>>
 
 export query notes(user: User, db: State, id: Text) -> List<Note> {
   // Each note is the caller's own, from this game.
@@ -32,15 +35,23 @@ export query notes(user: User, db: State, id: Text) -> List<Note> {
   })
 }
 
-// With none for `heard`, this rubs the note out.
+// With none for `heard`, this rubs the note out. Unlike a game's other routes, it doesn't begin
+// with `id`. The page shows each landmark's note while that's being saved, and finds the call with
+// `pending_for`, which goes by the first argument (`heard` in site/src/notebook_panel.stet).
 export mutation write(user: User, edit db: State, landmark: Landmark, id: Text, heard: Noted?) {
   access.seat(db, user, id).check_joined_and_not_abandoned()
+  save_reading(edit db.notes, user, id, landmark, heard)
+}
+
+fn save_reading(
+  edit saved: SavedReadings,
+  user: User,
+  id: Text,
+  landmark: Landmark,
+  heard: Noted?,
+) {
   key = (user.id, id, Text(landmark.name))
-  if heard is some(reading) {
-    db.notes.put(key, Private(user.id, reading))
-  } else {
-    db.notes.remove(key)
-  }
+  if heard is some(reading) { saved.put(key, Private(user.id, reading)) } else { saved.remove(key) }
 }
 
 // The partner's tip, as it was noted in this round. A note from an earlier round has lapsed.
@@ -63,6 +74,10 @@ export query tip(user: User, db: State, id: Text) -> Noted? {
 // at.
 export mutation write_tip(user: User, edit db: State, id: Text, round: Int, heard: Noted?) {
   access.seat(db, user, id).check_round(db, :note_tip, round)
+  save_tip(edit db, user, id, round, heard)
+}
+
+fn save_tip(edit db: State, user: User, id: Text, round: Int, heard: Noted?) {
   if heard is some(height) {
     db.tip_notes.put((user.id, id), Private(user.id, TipNote { round, heard: height }))
   } else {
@@ -79,14 +94,14 @@ export mutation fill_in(user: User, edit db: State, id: Text, round: Int) -> Lis
   (sight, messages) = (seat.sight(db), chat.messages(user, db, id))
   unsent = fill_in_readings(edit db.notes, user, id, sight, messages)
   height = last_sent(messages, sight, :tip) else return [Subject.tip] + unsent
-  write_tip(user, edit db, id, round, height)
+  save_tip(edit db, user, id, round, height)
   unsent
 }
 
 // Returns the readings that haven't been sent. This isn't given the bridges, so it can't look in
 // one.
 fn fill_in_readings(
-  edit saved: store.Table<(Text, Text, Text), Private<Noted>>,
+  edit saved: SavedReadings,
   user: User,
   id: Text,
   sight: Sight,
@@ -115,53 +130,11 @@ fn fill_in_readings(
     }
 
     if last_sent(messages, sight, :reading(reading.landmark)) is some(height) {
-      saved.put((user.id, id, Text(reading.landmark.name)), Private(user.id, height))
+      save_reading(edit saved, user, id, reading.landmark, height)
     } else {
       unsent.push(:reading(reading.landmark))
     }
   }
 
   unsent
-}
-
-// The last height that the partner gave for their tip in this round, or for a landmark since the
-// round of its survey.
-pub fn last_sent(messages: [Message], sight: Sight, subject: Subject) -> Noted? {
-  first_round = match subject {
-    :tip => sight.round()
-    :reading(landmark) => try sight.readings.first_where(it => it.landmark == landmark)?.round
-  }
-
-  last_sent_since(first_round, messages, sight, subject)
-}
-
-fn last_sent_since(
-  first_round: Int,
-  messages: [Message],
-  sight: Sight,
-  subject: Subject,
-) -> Noted? {
-  // The partner said just that, and has given no other height for it since.
-  claim match result {
-    some(height) => any i, message in messages {
-      message.side != sight.side
-        and message.round >= first_round
-        and message.text == subject.sentence(sight.partner_unit_name, height)
-        and every j in i + 1..messages.size { not gives(messages[j], sight, subject, first_round) }
-    }
-    none => every message in messages { not gives(message, sight, subject, first_round) }
-  }
-
-  for message in reverse messages {
-    if message.side == sight.side or message.round < first_round { continue }
-    if subject.height_in(sight.partner_unit_name, message.text) is some(height) { return height }
-  }
-
-  none
-}
-
-spec fn gives(message: Message, sight: Sight, subject: Subject, first_round: Int) -> Bool {
-  message.side != sight.side
-    and message.round >= first_round
-    and subject.height_in(sight.partner_unit_name, message.text) is not none
 }

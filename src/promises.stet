@@ -13,6 +13,7 @@ import ./plan { Plan, Proposal }
 import ./planning
 import ./playing
 import ./playing { Board }
+import ./sent_numbers { last_sent }
 import ./state { State }
 
 fn is_under_way(board: Board) -> Bool {
@@ -199,11 +200,11 @@ fn after_typing(
   messages: [Message],
   landmark: Landmark,
 ) -> State {
-  if notebook.last_sent(messages, board.sight, :tip) is some(height) {
+  if last_sent(messages, board.sight, :tip) is some(height) {
     notebook.write_tip(user, edit db, board.id, board.sight.round(), height)
   }
 
-  if notebook.last_sent(messages, board.sight, :reading(landmark)) is some(height) {
+  if last_sent(messages, board.sight, :reading(landmark)) is some(height) {
     notebook.write(user, edit db, landmark, board.id, height)
   }
 

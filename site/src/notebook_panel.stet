@@ -64,7 +64,8 @@ fn describe(subject: Subject) -> Text {
   }
 }
 
-// A note shows as soon as it's typed, while it's still being saved.
+// A note shows as soon as it's typed, while it's still being saved. `pending_for` goes by a call's
+// first argument, which is why `write` takes the landmark first.
 fn heard(notes: [Note], landmark: Landmark) -> Noted? {
   if Server.notebook.write.pending_for(landmark) is some(call) { return call.heard }
   notes.first_where(note => note.landmark == landmark)?.heard
