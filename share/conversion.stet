@@ -1,17 +1,15 @@
 // The notebook's arithmetic. It works only from what a builder has seen or been told.
-
-// A height as a builder might note it down.
-pub type Noted = Int where 1 <= it <= 9_999, "Enter a whole number from 1 to 9,999."
+import ./terms { UnitCount }
 
 // Two readings of one landmark.
-pub data Pair { mine: Noted, theirs: Noted }
+pub data Pair { mine: UnitCount, theirs: UnitCount }
 
 // These are in hundredths of my unit.
 pub data Range { low: Int, high: Int }
 
 // What `count` of my partner's units could come to in mine. Both readings were rounded down, so
 // each stands for anything up to the next whole number.
-pub fn Pair.convert(self, count: Noted) -> Range {
+pub fn Pair.convert(self, count: UnitCount) -> Range {
   // It's no wider than the readings call for, to the nearest hundredth.
   claim (result.low + 1) * (@theirs + 1) > 100 * count * @mine
   claim (result.high - 1) * @theirs < 100 * count * (@mine + 1)
@@ -23,7 +21,7 @@ pub fn Pair.convert(self, count: Noted) -> Range {
 }
 
 // The part that every pair agrees on. It's none with no pairs, or if they contradict each other.
-pub fn convert(pairs: [Pair], count: Noted) -> Range? {
+pub fn convert(pairs: [Pair], count: UnitCount) -> Range? {
   // Another survey never widens the range.
   claim if result is some(range) {
     every pair in pairs {
@@ -47,7 +45,7 @@ fn Pair.is_wholly_above(self, other: Pair) -> Bool {
 // If both readings are right, the true conversion is inside the range, whatever the units are.
 pub proof fn range_has_the_truth(
   pair: Pair,
-  count: Noted,
+  count: UnitCount,
   height: Int,
   my_unit: Int,
   their_unit: Int,
@@ -67,7 +65,7 @@ pub proof fn range_has_the_truth(
 // other. `heights` has each landmark's true height.
 pub proof fn shared_range_has_the_truth(
   pairs: [Pair],
-  count: Noted,
+  count: UnitCount,
   heights: [Int],
   my_unit: Int,
   their_unit: Int,
@@ -105,7 +103,7 @@ pub spec fn Pair.fits(self, my_unit: Int, their_unit: Int) -> Bool {
 }
 
 // A game's two surveys are only given a range if some pair of units would explain them both.
-pub proof fn a_range_is_possible(first: Pair, second: Pair, count: Noted) {
+pub proof fn a_range_is_possible(first: Pair, second: Pair, count: UnitCount) {
   claim if convert([first, second], count) is not none {
     any my_unit: Int, their_unit: Int {
       first.fits(my_unit, their_unit) and second.fits(my_unit, their_unit)

@@ -1,16 +1,16 @@
 // The best way to finish the bridge, if one of the notebook's conversions is the true one.
-import ./conversion { Noted }
 import ./ends { Ends }
 import ./ratio { Ratio, Term }
 import ./sight { Sight }
+import ./terms { UnitCount }
 
 pub data Ending { ends: Ends, is_exact: Bool }
 
 // One half's tip in its own unit, and that unit's size beside the other's.
 data Tip { height: Int, unit: Term }
 
-// It's none only if this builder is too high to reach any end that could be noted.
-pub fn best(sight: Sight, partners_tip: Noted, ratio: Ratio) -> Ending? {
+// It's none only if this builder is too high to reach any end up to 9,999.
+pub fn best(sight: Sight, partners_tip: UnitCount, ratio: Ratio) -> Ending? {
   spec reach = 3 * (sight.spans - sight.half.rises.size)
   spec side = sight.side
   spec other = sight.side.other()
@@ -23,7 +23,7 @@ pub fn best(sight: Sight, partners_tip: Noted, ratio: Ratio) -> Ending? {
   }
 
   // No ends that they can still build miss by less.
-  claim every mine: Noted, theirs: Noted {
+  claim every mine: UnitCount, theirs: UnitCount {
     if (mine - sight.half.tip()).abs() <= reach and (theirs - partners_tip).abs() <= reach {
       result is some(found)
         and miss_by(ratio, found.ends.of(side), found.ends.of(other))
@@ -49,7 +49,7 @@ fn best_within(reach: Int, west: Tip, east: Tip) -> Ending? {
       and found.is_exact == (found.ends.west * west.unit == found.ends.east * east.unit)
   }
 
-  claim every west_end: Noted, east_end: Noted {
+  claim every west_end: UnitCount, east_end: UnitCount {
     if is_in_reach(Ends { west: west_end, east: east_end }, reach, west, east) {
       result is some(found)
         and (found.ends.west * west.unit - found.ends.east * east.unit).abs()
@@ -74,14 +74,14 @@ spec fn is_in_reach(ends: Ends, reach: Int, west: Tip, east: Tip) -> Bool {
   (ends.west - west.height).abs() <= reach and (ends.east - east.height).abs() <= reach
 }
 
-fn Tip.ends_within(self, reach: Int) -> List<Noted> {
-  claim every end: Noted { result.has(end) == ((end - @height).abs() <= reach) }
+fn Tip.ends_within(self, reach: Int) -> List<UnitCount> {
+  claim every end: UnitCount { result.has(end) == ((end - @height).abs() <= reach) }
 
-  var found = List<Noted>()
+  var found = List<UnitCount>()
   for height in @height - reach..=@height + reach {
-    invariant every end: Noted { found.has(end) == (@height - reach <= end < height) }
+    invariant every end: UnitCount { found.has(end) == (@height - reach <= end < height) }
 
-    if Noted.of(height) is some(end) { found.push(end) }
+    if UnitCount.of(height) is some(end) { found.push(end) }
   }
 
   found
@@ -97,12 +97,12 @@ fn rank(ends: Ends, west: Tip, east: Tip) -> (Int, Int, Int, Int) {
 // By the true conversion, nothing that the builders can still build misses by fewer pebbles.
 pub proof fn nothing_misses_by_less(
   sight: Sight,
-  partners_tip: Noted,
+  partners_tip: UnitCount,
   ratio: Ratio,
   my_unit: Term,
   their_unit: Term,
-  my_end: Noted,
-  their_end: Noted,
+  my_end: UnitCount,
+  their_end: UnitCount,
 ) {
   spec reach = 3 * (sight.spans - sight.half.rises.size)
 
@@ -125,8 +125,8 @@ proof fn misses_are_in_proportion(
   ratio: Ratio,
   my_unit: Term,
   their_unit: Term,
-  my_end: Noted,
-  their_end: Noted,
+  my_end: UnitCount,
+  their_end: UnitCount,
 ) {
   require ratio.is_true_of(my_unit, their_unit)
   claim miss_by(ratio, my_end, their_end) * my_unit

@@ -17,7 +17,7 @@ fn level_at(side: Side, tip: Int, spans_left: Int) -> Sight {
   }
 }
 
-fn from_west(tips: (Int, Noted), spans_left: Int, terms: (Term, Term)) -> (Int, Int, Bool) {
+fn from_west(tips: (Int, UnitCount), spans_left: Int, terms: (Term, Term)) -> (Int, Int, Bool) {
   ratio = Ratio { mine: terms.0, theirs: terms.1 }
   found = best(level_at(:west, tips.0, spans_left), tips.1, ratio) else panic("there's an ending")
   (found.ends.west, found.ends.east, found.is_exact)

@@ -1,12 +1,11 @@
 // Where the two halves might end, as in a notebook's ending, a proposal or a target.
-import ./conversion { Noted }
 import ./sight { Sight }
-import ./terms { Side }
+import ./terms { Side, UnitCount }
 
 // Each is in its own builder's unit.
-pub data Ends { west: Noted, east: Noted }
+pub data Ends { west: UnitCount, east: UnitCount }
 
-pub fn Ends.of(self, side: Side) -> Noted {
+pub fn Ends.of(self, side: Side) -> UnitCount {
   claim result == if side is :west { @west } else { @east }
 
   match side {

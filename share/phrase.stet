@@ -1,7 +1,6 @@
 // The sentences in which a builder tells their partner a number. The chat's buttons write them, and
 // the partner's notebook reads them back.
-import ./conversion { Noted }
-import ./terms { Landmark, UnitName }
+import ./terms { Landmark, UnitCount, UnitName }
 
 pub type Subject = tip | reading(Landmark)
 
@@ -18,10 +17,10 @@ pub fn Subject.sentence(self, unit_name: UnitName, height: Int) -> Text {
 }
 
 // The height that a message gives, if it's word for word this subject's sentence, in that unit.
-pub fn Subject.height_in(self, unit_name: UnitName, text: Str) -> Noted? {
+pub fn Subject.height_in(self, unit_name: UnitName, text: Str) -> UnitCount? {
   claim if result is some(height) { text == @sentence(unit_name, height) }
 
   (digits, _) = (try text.strip_prefix(@opening())).cut(' ')
-  height = try Noted.of(try digits.replace(",", "").to_int())
+  height = try UnitCount.of(try digits.replace(",", "").to_int())
   if text == @sentence(unit_name, height) { height } else { none }
 }

@@ -7,14 +7,15 @@ expect Subject.tip.height_in(:oar, "My tip is at 1 oar.") == 1
 expect Subject.reading(:mill).height_in(:heron, "I make the mill 9,999 herons.") == 9_999
 
 test "a sentence is read back just for its own subject and unit" (
-  height: Noted,
+  height: UnitCount,
   unit_name: UnitName,
 ) {
   for said in subjects {
     text = said.sentence(unit_name, height)
     for subject in subjects {
       for unit in UnitName.all {
-        expected: Noted? = if subject == said and unit == unit_name { height } else { none }
+        expected: UnitCount? = if subject == said and unit == unit_name { height } else { none }
+
         expect subject.height_in(unit, text) == expected
       }
     }

@@ -43,6 +43,9 @@ pub table UnitName | one: Str | many: Str {
 // As in "1 heron" or "12 herons".
 pub fn UnitName.amount(self, count: Int) -> Text { count.with_noun(@one, @many) }
 
+// A number of one builder's units, as a note, an end or the converter may hold it.
+pub type UnitCount = Int where 1 <= it <= 9_999, "Enter a whole number from 1 to 9,999."
+
 // What can be surveyed, from the shortest to the tallest.
 pub table Landmark | title: Str {
   willow           | "Willow"

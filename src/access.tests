@@ -2,7 +2,6 @@ import server/access_test { Customer }
 import server/request_search
 import server/scenarios { TestClient, anonymous }
 import server/two_worlds
-import ../share/terms { Landmark }
 import ./account { joined, signed_in }
 import ./main { play }
 import ./notebook
@@ -10,7 +9,6 @@ import ./people { invited }
 import ./planning
 import ./playing
 import ./chat
-import ./lobby
 import ./scenes/every_route { leave_games_at_each_stage, try_everything }
 import ./scenes/games {
   agree_on, begin, begin_known_game, begin_with_numbers_sent, ends_at, play_round,

@@ -5,10 +5,9 @@ import calls
 import server/backend { User }
 import server/private_rows { Private }
 import server/store
-import ../share/conversion { Noted }
 import ../share/phrase { Subject }
 import ../share/sight { Sight }
-import ../share/terms { Landmark }
+import ../share/terms { Landmark, UnitCount }
 import ./access
 import ./access { Seat }
 import ./chat
@@ -16,9 +15,9 @@ import ./chat { Message }
 import ./sent_numbers { last_sent }
 import ./state { State, TipNote }
 
-pub data Note { landmark: Landmark, heard: Noted }
+pub data Note { landmark: Landmark, heard: UnitCount }
 
-type SavedReadings = store.Table<(Text, Text, Text), Private<Noted>>
+type SavedReadings = store.Table<(Text, Text, Text), Private<UnitCount>>
 
 export query notes(user: User, db: State, id: Text) -> List<Note> {
   // Each note is the caller's own, from this game.
@@ -38,7 +37,7 @@ export query notes(user: User, db: State, id: Text) -> List<Note> {
 // With none for `heard`, this rubs the note out. Unlike a game's other routes, it doesn't begin
 // with `id`. The page shows each landmark's note while that's being saved, and finds the call with
 // `pending_for`, which goes by the first argument (`heard` in site/src/notebook_panel.stet).
-export mutation write(user: User, edit db: State, landmark: Landmark, id: Text, heard: Noted?) {
+export mutation write(user: User, edit db: State, landmark: Landmark, id: Text, heard: UnitCount?) {
   access.seat(db, user, id).check_joined_and_not_abandoned()
   save_reading(edit db.notes, user, id, landmark, heard)
 }
@@ -48,14 +47,14 @@ fn save_reading(
   user: User,
   id: Text,
   landmark: Landmark,
-  heard: Noted?,
+  heard: UnitCount?,
 ) {
   key = (user.id, id, Text(landmark.name))
   if heard is some(reading) { saved.put(key, Private(user.id, reading)) } else { saved.remove(key) }
 }
 
 // The partner's tip, as it was noted in this round. A note from an earlier round has lapsed.
-export query tip(user: User, db: State, id: Text) -> Noted? {
+export query tip(user: User, db: State, id: Text) -> UnitCount? {
   // The note is the caller's own, from this game.
   claim if succeeds and result is some(heard) {
     any round: Int {
@@ -72,12 +71,12 @@ export query tip(user: User, db: State, id: Text) -> Noted? {
 
 // With none for `heard`, this rubs the note out. `round` is the one that the builder was looking
 // at.
-export mutation write_tip(user: User, edit db: State, id: Text, round: Int, heard: Noted?) {
+export mutation write_tip(user: User, edit db: State, id: Text, round: Int, heard: UnitCount?) {
   access.seat(db, user, id).check_round(db, :note_tip, round)
   save_tip(edit db, user, id, round, heard)
 }
 
-fn save_tip(edit db: State, user: User, id: Text, round: Int, heard: Noted?) {
+fn save_tip(edit db: State, user: User, id: Text, round: Int, heard: UnitCount?) {
   if heard is some(height) {
     db.tip_notes.put((user.id, id), Private(user.id, TipNote { round, heard: height }))
   } else {

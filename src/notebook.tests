@@ -119,9 +119,9 @@ test "whatever happens to a note, the range is worked out from what its field sh
     id = begin_with_mill(ann, joined("bo"))
     ann.send(Server.notebook.write(:mill, id, 4))
     (tab, field) = (ann.open_tab("/games/{id}"), "bo's mill reading")
-    mine = Noted.of(sight_of(ann, id).readings[0].height) else panic("no mill is that high")
+    mine = UnitCount.of(sight_of(ann, id).readings[0].height) else panic("no mill is that high")
     for index, jotting in jottings {
-      heard: Noted = if index == 0 { 12 } else { 21 }
+      heard: UnitCount = if index == 0 { 12 } else { 21 }
       match jotting {
         :here => tab.type(field, "{heard}")
         :elsewhere => ann.send(Server.notebook.write(:mill, id, heard))
@@ -149,7 +149,7 @@ test "whatever happens to a note, the range is worked out from what its field sh
   })
 }
 
-fn noted(typed: Str) -> Noted? { Noted.of(try typed.to_int()) }
+fn noted(typed: Str) -> UnitCount? { UnitCount.of(try typed.to_int()) }
 
 // ## The partner's tip
 

@@ -3,9 +3,8 @@
 // Nothing calls this code. main.stet imports it so that it's proved.
 import server/backend { Now, User }
 import server/private_rows { Private }
-import ../share/conversion { Noted }
 import ../share/ends { Ends }
-import ../share/terms { Landmark, Rise, Side }
+import ../share/terms { Landmark, Rise, Side, UnitCount }
 import ./bridge { Bridge }
 import ./chat
 import ./chat { MessageText }
@@ -186,15 +185,19 @@ pub fn write_is_blind(
   worlds: Worlds,
   landmark: Landmark,
   id: Text,
-  heard: Noted?,
+  heard: UnitCount?,
 ) -> ProofOnly<Bool> fails nothing {
   claim result
 
   worlds.change_alike((edit db) => notebook.write(worlds.user, edit db, landmark, id, heard))
 }
 
-pub fn write_tip_is_blind(worlds: Worlds, id: Text, round: Int, heard: Noted?) -> ProofOnly<Bool>
-    fails nothing {
+pub fn write_tip_is_blind(
+  worlds: Worlds,
+  id: Text,
+  round: Int,
+  heard: UnitCount?,
+) -> ProofOnly<Bool> fails nothing {
   claim result
 
   alike =

@@ -4,7 +4,6 @@
 import random
 import server/scenarios { Reply, TestClient, anonymous }
 import server/two_worlds
-import ../share/conversion { Noted }
 import ../share/terms { Landmark, Side }
 import ./account { joined, signed_in }
 import ./chat
@@ -130,7 +129,7 @@ test "no route tells a builder anything of the deal but their own numbers" with 
 
     builder.send(Server.notebook.write(:mill, id, first.deal.reading(side.other(), :mill)))
     true_tip = first.deal.bank(side.other()).height + if side is :west { -4 } else { 2 }
-    builder.send(Server.notebook.write_tip(id, 3, Noted.of(true_tip)))
+    builder.send(Server.notebook.write_tip(id, 3, UnitCount.of(true_tip)))
 
     // The partner has sent only their tip, which is true of just one of the deals.
     unit_name = first.deal.bank(side.other()).unit_name

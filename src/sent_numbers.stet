@@ -1,12 +1,12 @@
 // Finds the numbers that a builder's partner has sent them in the chat, for filling in.
-import ../share/conversion { Noted }
 import ../share/phrase { Subject }
 import ../share/sight { Sight }
+import ../share/terms { UnitCount }
 import ./chat { Message }
 
 // The last height that the partner gave for their tip in this round, or for a landmark since the
 // round of its survey.
-pub fn last_sent(messages: [Message], sight: Sight, subject: Subject) -> Noted? {
+pub fn last_sent(messages: [Message], sight: Sight, subject: Subject) -> UnitCount? {
   first_round = match subject {
     :tip => sight.round()
     :reading(landmark) => try sight.readings.first_where(it => it.landmark == landmark)?.round
@@ -20,7 +20,7 @@ fn last_sent_since(
   messages: [Message],
   sight: Sight,
   subject: Subject,
-) -> Noted? {
+) -> UnitCount? {
   // The partner said just that, and has given no other height for it since.
   claim match result {
     some(height) => any i, message in messages {

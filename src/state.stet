@@ -5,9 +5,8 @@ import server/private_rows
 import server/private_rows { Private }
 import server/saved_state
 import server/store
-import ../share/conversion { Noted }
 import ../share/invitation_code
-import ../share/terms { Side, Spans }
+import ../share/terms { Side, Spans, UnitCount }
 import ./allowance
 import ./allowance { Spending }
 import ./bridge { Bridge }
@@ -24,7 +23,7 @@ pub type MessageText = Text
 pub data Message { side: Side, round: Int, text: MessageText }
 
 // What a builder says that their partner's tip was at, in one round.
-pub data TipNote { round: Int, heard: Noted }
+pub data TipNote { round: Int, heard: UnitCount }
 
 // Who is playing. `guest_id` is none until someone takes the second seat.
 pub data Game {
@@ -73,7 +72,7 @@ pub type State {
 
   // What a builder says that their partner read, by user id, game id and landmark. The user owns
   // it.
-  pub notes: store.Table<(Text, Text, Text), Private<Noted>> = store.Table(),
+  pub notes: store.Table<(Text, Text, Text), Private<UnitCount>> = store.Table(),
 
   // The last tip that a builder noted, by user id and game id. The user owns it.
   pub tip_notes: store.Table<(Text, Text), Private<TipNote>> = store.Table(),

@@ -1,13 +1,20 @@
 // The notebook's list of the conversions that fit its readings, each with its best ending.
 import widgets/toasts
-import ../../share/conversion { Noted, Pair }
+import ../../share/conversion { Pair }
 import ../../share/ending
 import ../../share/ends { Ends }
 import ../../share/ratio
 import ../../share/sight { Sight }
+import ../../share/terms { UnitCount }
 import ../../src/planning
 
-pub view ConversionList(id: Text, sight: Sight, partner: Str, pairs: [Pair], partners_tip: Noted?) {
+pub view ConversionList(
+  id: Text,
+  sight: Sight,
+  partner: Str,
+  pairs: [Pair],
+  partners_tip: UnitCount?,
+) {
   live ratios = ratio.fitting(pairs)
 
   // The proposal appears by the span buttons, which may be out of sight from here.

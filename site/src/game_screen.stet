@@ -1,6 +1,5 @@
 // One game, from the invitation to the finish.
 import widgets/dialog
-import ../../share/conversion { Noted }
 import ../../src/chat
 import ../../src/chat { Message }
 import ../../src/notebook
@@ -18,6 +17,7 @@ import ./rematch_panel { RematchPanel }
 import ./result_panel { Findings, ResultPanel }
 import ./span_panel { SpanPanel }
 import ./survey_panel { SurveyPanel }
+import ../../share/terms { UnitCount }
 
 view GameScreen(id: Text) at "/games/{id}" in Shell {
   live board = await Server.playing.board(id)
@@ -55,7 +55,13 @@ view GameScreen(id: Text) at "/games/{id}" in Shell {
   </main>
 }
 
-view Playing(board: Board, partner: Text, messages: [Message], notes: [Note], tip_note: Noted?) {
+view Playing(
+  board: Board,
+  partner: Text,
+  messages: [Message],
+  notes: [Note],
+  tip_note: UnitCount?,
+) {
   live id = board.id
   live sight = board.sight
 

@@ -1,17 +1,17 @@
 // A builder's private notebook, which turns pairs of readings into what the conversion could be.
 import widgets/toasts
 import ../../share/conversion
-import ../../share/conversion { Noted, Pair }
+import ../../share/conversion { Pair }
 import ../../share/phrase { Subject }
 import ../../share/sight { Sight }
-import ../../share/terms { Landmark }
+import ../../share/terms { Landmark, UnitCount }
 import ../../src/notebook
 import ../../src/notebook { Note }
 import ./conversion_list { ConversionList }
 
-pub view NotebookPanel(id: Text, sight: Sight, partner: Str, notes: [Note], tip_note: Noted?) {
+pub view NotebookPanel(id: Text, sight: Sight, partner: Str, notes: [Note], tip_note: UnitCount?) {
   live pairs = sight.readings.filter_map(reading => Pair {
-    mine: try Noted.of(reading.height),
+    mine: try UnitCount.of(reading.height),
     theirs: try heard(notes, reading.landmark),
   })
 
@@ -66,12 +66,12 @@ fn describe(subject: Subject) -> Text {
 
 // A note shows as soon as it's typed, while it's still being saved. `pending_for` goes by a call's
 // first argument, which is why `write` takes the landmark first.
-fn heard(notes: [Note], landmark: Landmark) -> Noted? {
+fn heard(notes: [Note], landmark: Landmark) -> UnitCount? {
   if Server.notebook.write.pending_for(landmark) is some(call) { return call.heard }
   notes.first_where(note => note.landmark == landmark)?.heard
 }
 
-fn heard_tip(id: Text, round: Int, saved: Noted?) -> Noted? {
+fn heard_tip(id: Text, round: Int, saved: UnitCount?) -> UnitCount? {
   if Server.notebook.write_tip.pending_for(id) is some(call) and call.round == round {
     return call.heard
   }
@@ -79,7 +79,7 @@ fn heard_tip(id: Text, round: Int, saved: Noted?) -> Noted? {
   saved
 }
 
-view NoteField(label: Str, saved: Noted?, on.write: Noted?) {
+view NoteField(label: Str, saved: UnitCount?, on.write: UnitCount?) {
   // Text that isn't a height makes this none, which rubs the note out.
   var typed = saved
 
@@ -97,7 +97,7 @@ view NoteField(label: Str, saved: Noted?, on.write: Noted?) {
   </label>
 }
 
-view Converter(id: Text, sight: Sight, partner: Str, pairs: [Pair], partners_tip: Noted?) {
+view Converter(id: Text, sight: Sight, partner: Str, pairs: [Pair], partners_tip: UnitCount?) {
   var typed = ""
   live count = parse_count(@typed)
   live mine = sight.half.unit_name
@@ -129,4 +129,4 @@ view Converter(id: Text, sight: Sight, partner: Str, pairs: [Pair], partners_tip
   }
 }
 
-fn parse_count(typed: Str) -> Noted? { Noted.of(try typed.trim().to_int()) }
+fn parse_count(typed: Str) -> UnitCount? { UnitCount.of(try typed.trim().to_int()) }

@@ -1,14 +1,13 @@
 // A builder's picture of their own half. It's drawn from their Sight and their target alone, so not
 // even its scale can depend on a secret.
-import ../../share/conversion { Noted }
 import ../../share/sight { Sight }
-import ../../share/terms { Rise, steepest }
+import ../../share/terms { Rise, UnitCount, steepest }
 import ./geometry
 import ./geometry { Arm, Scale }
 import ./gorge { Cliff, Figure, Gorge, Levels, Mist, Span, Spans }
 
 // `plan` is the rise that the builder is thinking of, or has placed. `target` is their end of it.
-pub view OwnHalf(sight: Sight, plan: Rise? = none, target: Noted? = none) {
+pub view OwnHalf(sight: Sight, plan: Rise? = none, target: UnitCount? = none) {
   live heights = sight.half.heights()
   live tip = sight.half.tip()
   live built = sight.half.rises.size
@@ -56,7 +55,7 @@ pub view OwnHalf(sight: Sight, plan: Rise? = none, target: Noted? = none) {
 }
 
 // An end that's off the scale gets an arrow at the picture's edge, in place of a ring and a line.
-view TargetMark(sight: Sight, arm: Arm, scale: Scale, end: Noted) {
+view TargetMark(sight: Sight, arm: Arm, scale: Scale, end: UnitCount) {
   live x = arm.x(sight.spans)
   live y = if end > scale.high { 22.0 } else if end < scale.low { 366.0 } else { scale.y(end) }
 

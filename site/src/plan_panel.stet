@@ -1,5 +1,4 @@
 // The builders' target, any proposal for a new one, and the form for making one.
-import ../../share/ends { Ends }
 import ../../share/sight { Sight }
 import ../../share/terms { Side }
 import ../../src/plan { Plan, Proposal }

@@ -1,13 +1,12 @@
 // The picture of a builder's half, and the controls for this round's span.
-import ../../share/conversion { Noted }
 import ../../share/sight { Sight }
-import ../../share/terms { Rise, UnitName, steepest }
+import ../../share/terms { Rise, UnitCount, UnitName, steepest }
 import ../../src/playing
 import ./own_half { OwnHalf }
 
 // Give this the round as its key, so that each round begins with nothing chosen. A double click
 // then can't place the next span too. `target` is this builder's own end of it.
-pub view SpanPanel(id: Str, sight: Sight, partner: Str, target: Noted?) {
+pub view SpanPanel(id: Str, sight: Sight, partner: Str, target: UnitCount?) {
   var chosen: Rise? = none
   live unit_name = sight.half.unit_name
   live planned = if sight.placed is none { @chosen } else { sight.placed }

@@ -1,6 +1,7 @@
 // The access and secrecy tests find each route by themselves, but can't make up all of its
 // arguments, so they need to see a call that works. Add a new route's call to `make_round_calls`,
-// or to `make_one_off_calls` if it spends a survey, or begins or ends a game. Both set-ups call both.
+// or to `make_one_off_calls` if it spends a survey, or begins or ends a game. Both set-ups call
+// both.
 import server/scenarios { TestClient }
 import ../../share/terms { Landmark }
 import ../chat
@@ -32,8 +33,9 @@ pub fn leave_games_at_each_stage(partner: TestClient, builder: TestClient, greet
   make_round_calls(partner, builder, id, greeting)
 }
 
-// The builder makes each call that leaves the round as open as it was. Afterward they have a target,
-// and the partner is proposing it again and suggesting the mill, so there's something to agree to.
+// The builder makes each call that leaves the round as open as it was. Afterward they have a
+// target, and the partner is proposing it again and suggesting the mill, so there's something to
+// agree to.
 fn make_round_calls(partner: TestClient, builder: TestClient, id: Str, greeting: MessageText) {
   sight = sight_of(builder, id)
   round = sight.round()

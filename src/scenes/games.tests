@@ -3,10 +3,9 @@
 import json
 import json { Json }
 import server/scenarios { TestClient, stored_rows }
-import ../../share/conversion { Noted }
 import ../../share/ends { Ends }
 import ../../share/sight { Sight }
-import ../../share/terms { Landmark, Rise, Spans, UnitName }
+import ../../share/terms { Landmark, Rise, Spans, UnitCount, UnitName }
 import ../chat
 import ../chat { MessageText }
 import ../lobby
@@ -90,7 +89,7 @@ pub fn say(builder: TestClient, id: Str, texts: [MessageText]) {
   for text in texts { builder.send(Server.chat.send(id, text)) }
 }
 
-pub fn ends_at(west: Noted, east: Noted) -> Ends { Ends { west, east } }
+pub fn ends_at(west: UnitCount, east: UnitCount) -> Ends { Ends { west, east } }
 
 pub fn agree_on(proposer: TestClient, partner: TestClient, id: Str, ends: Ends) {
   proposer.send(Server.planning.propose(id, ends))
