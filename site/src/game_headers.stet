@@ -2,9 +2,25 @@
 import ../../share/reveal { Reveal }
 import ../../share/sight { Sight }
 import ../../share/terms { Side }
+import ../../src/playing { Board }
 import ./verdict { pebbles, verdict }
 
-pub view WaitingHeader(sight: Sight) {
+pub view GameHeader(board: Board) {
+  live sight = board.sight
+
+  match (board.partner, board.abandoned_by, board.reveal) {
+    (none, _, _) => <WaitingHeader sight={@sight}/>
+    (some(partner), none, none) => <BuildingHeader sight={@sight} partner={partner}/>
+    (some(partner), none, some(shown)) => {
+      <FinishedHeader shown={shown} side={@sight.side} partner={partner}/>
+    }
+    (some(partner), some(side), _) => {
+      <AbandonedHeader partner={partner} is_own_doing={side == @sight.side}/>
+    }
+  }
+}
+
+view WaitingHeader(sight: Sight) {
   <title>"Waiting for a partner"</title>
   <header>
     <hgroup>
@@ -14,7 +30,7 @@ pub view WaitingHeader(sight: Sight) {
   </header>
 }
 
-pub view BuildingHeader(sight: Sight, partner: Str) {
+view BuildingHeader(sight: Sight, partner: Str) {
   <title>
     "{if sight.placed is none { "Your move" } else { "Waiting" }} · Building with {partner}"
   </title>
@@ -40,7 +56,7 @@ view Rounds(sight: Sight) {
   </div>
 }
 
-pub view FinishedHeader(shown: Reveal, side: Side, partner: Str) {
+view FinishedHeader(shown: Reveal, side: Side, partner: Str) {
   <title>"{verdict(shown.miss)} · Built with {partner}"</title>
   <header>
     <hgroup>
@@ -60,7 +76,7 @@ fn outcome(shown: Reveal, side: Side, partner: Str) -> Text {
   "You missed by {pebbles(shown.miss)}. {whose} half ended higher."
 }
 
-pub view AbandonedHeader(partner: Str, is_own_doing: Bool) {
+view AbandonedHeader(partner: Str, is_own_doing: Bool) {
   <title>"Left unfinished"</title>
   <header>
     <hgroup>

@@ -7,7 +7,7 @@ import ../../src/notebook { Note }
 import ../../src/playing
 import ../../src/playing { Board }
 import ./chat_panel { ChatPanel }
-import ./game_headers { AbandonedHeader, BuildingHeader, FinishedHeader, WaitingHeader }
+import ./game_headers { GameHeader }
 import ./invite_panel { InvitePanel }
 import ./layout { Shell }
 import ./notebook_panel { NotebookPanel }
@@ -27,15 +27,15 @@ view GameScreen(id: Text) at "/games/{id}" in Shell {
   live sight = @board.sight
 
   <main class="flow {@sight.side.name}">
+    <GameHeader board={@board}/>
     match (@board.partner, @board.abandoned_by) {
       (none, _) => {
-        <WaitingHeader sight={@sight}/>
         <div class="panels">
           <div class="card scene"><OwnHalf sight={@sight}/></div>
           <InvitePanel board={@board}/>
         </div>
       }
-      (some(partner), none) => <Playing
+      (some(partner), none) => <BuildingOrFinished
         key={id}
         board={@board}
         partner={partner}
@@ -43,8 +43,7 @@ view GameScreen(id: Text) at "/games/{id}" in Shell {
         notes={@notes}
         tip_note={@tip_note}
       />
-      (some(partner), some(side)) => {
-        <AbandonedHeader partner={partner} is_own_doing={side == @sight.side}/>
+      (some(partner), some(_)) => {
         if @board.plan.target is some(target) { <p>"Your target was {target.text(@sight)}."</p> }
         <div class="panels">
           <div class="card scene"><OwnHalf sight={@sight}/></div>
@@ -55,7 +54,9 @@ view GameScreen(id: Text) at "/games/{id}" in Shell {
   </main>
 }
 
-view Playing(
+// A game that's being built or is finished. One view draws both, with a branch on each side of the
+// chat, because a chat inside a branch would start afresh at the finish and interrupt typing.
+view BuildingOrFinished(
   board: Board,
   partner: Text,
   messages: [Message],
@@ -65,14 +66,7 @@ view Playing(
   live id = board.id
   live sight = board.sight
 
-  if board.reveal is some(shown) {
-    <FinishedHeader shown={shown} side={@sight.side} partner={partner}/>
-  } else {
-    <BuildingHeader sight={@sight} partner={partner}/>
-  }
-
-  // The conversation is outside the branches, so that the finish doesn't interrupt typing.
-  <div class="panels" class.finished={board.reveal is not none}>
+  <div class="panels">
     if board.reveal is some(shown) {
       <ResultPanel shown={shown} names={names_by_side(board, partner)}/>
     } else {
@@ -94,9 +88,9 @@ view Playing(
     } else {
       <SurveyPanel id={@id} sight={@sight} partner={partner}/>
       <NotebookPanel id={@id} sight={@sight} partner={partner} notes={notes} tip_note={tip_note}/>
+      <AbandonButton id={@id} partner={partner}/>
     }
   </div>
-  if board.reveal is none { <AbandonButton id={@id} partner={partner}/> }
 }
 
 view AbandonButton(id: Text, partner: Text) {

@@ -46,7 +46,7 @@ pub view NotebookPanel(id: Text, sight: Sight, partner: Str, notes: [Note], tip_
       on.write={Server.notebook.write_tip(id, sight.round(), value)}
     />
     if not @pairs.is_empty() {
-      <Converter
+      <Workings
         id={id}
         sight={sight}
         partner={partner}
@@ -97,24 +97,16 @@ view NoteField(label: Str, saved: UnitCount?, on.write: UnitCount?) {
   </label>
 }
 
-view Converter(id: Text, sight: Sight, partner: Str, pairs: [Pair], partners_tip: UnitCount?) {
-  var typed = ""
-  live count = parse_count(@typed)
-  live mine = sight.half.unit_name
-  live theirs = sight.partner_unit_name
+// All that follows from the noted readings.
+view Workings(id: Text, sight: Sight, partner: Str, pairs: [Pair], partners_tip: UnitCount?) {
+  // The converter goes while the readings contradict each other, so its number is kept here.
+  var to_convert = ""
 
   if conversion.convert(pairs, 1) is some(one_unit) {
-    <p class="answer">"1 {@theirs.one} is " <b>{one_unit.text()}</b> " {@mine.many}."</p>
-    <label>
-      <span>"Convert from {@theirs.many}"</span>
-      // This has nothing to save, and the page never warns of losing what's in a search field.
-      <input type="search" inputmode="numeric" autocomplete="off" value={edit @typed}/>
-    </label>
-    if @count is some(count) and conversion.convert(pairs, count) is some(range) {
-      <p class="answer">"That's " <b>{range.text()}</b> " {@mine.many}."</p>
-    } else if @count is none and not @typed.is_blank() {
-      <p class="muted">"Enter a whole number from 1 to 9,999."</p>
-    }
+    <p class="answer">
+      "1 {sight.partner_unit_name.one} is " <b>{one_unit.text()}</b> " {sight.half.unit_name.many}."
+    </p>
+    <Converter typed={edit @to_convert} sight={sight} pairs={pairs}/>
     <ConversionList
       id={id}
       sight={sight}
@@ -126,6 +118,21 @@ view Converter(id: Text, sight: Sight, partner: Str, pairs: [Pair], partners_tip
     <p class="alert warning">
       "Those two readings can't both be right. Check them with {partner}."
     </p>
+  }
+}
+
+view Converter(edit typed: Text, sight: Sight, pairs: [Pair]) {
+  live count = parse_count(@typed)
+
+  <label>
+    <span>"Convert from {sight.partner_unit_name.many}"</span>
+    // This has nothing to save, and the page never warns of losing what's in a search field.
+    <input type="search" inputmode="numeric" autocomplete="off" value={edit @typed}/>
+  </label>
+  if @count is some(count) and conversion.convert(pairs, count) is some(range) {
+    <p class="answer">"That's " <b>{range.text()}</b> " {sight.half.unit_name.many}."</p>
+  } else if @count is none and not @typed.is_blank() {
+    <p class="muted">"Enter a whole number from 1 to 9,999."</p>
   }
 }
 

@@ -6,8 +6,9 @@ import ./geometry
 import ./geometry { Arm, Scale }
 import ./gorge { Cliff, Figure, Gorge, Levels, Mist, Span, Spans }
 
-// `plan` is the rise that the builder is thinking of, or has placed. `target` is their end of it.
-pub view OwnHalf(sight: Sight, plan: Rise? = none, target: UnitCount? = none) {
+// `next_rise` is the span that the builder has chosen or placed, and `target` is their end of the
+// target.
+pub view OwnHalf(sight: Sight, next_rise: Rise? = none, target: UnitCount? = none) {
   live heights = sight.half.heights()
   live tip = sight.half.tip()
   live built = sight.half.rises.size
@@ -41,14 +42,14 @@ pub view OwnHalf(sight: Sight, plan: Rise? = none, target: UnitCount? = none) {
     if target is some(end) {
       <TargetMark sight={sight} arm={@arm} scale={@scale} end={end}/>
     }
-    if plan is some(rise) {
+    if next_rise is some(rise) {
       (from_y, to_y) = (@scale.y(@tip), @scale.y(@tip + rise))
       <Span arm={@arm} span={@built} from_y={from_y} to_y={to_y} is_planned={true}/>
       <Figure x={@arm.x(@built + 1)} y={to_y} text="{@tip + rise}" is_main={true}/>
     }
     <Spans arm={@arm} scale={@scale} heights={@heights}/>
     for joint, level in @heights key joint {
-      is_main = joint == @built and plan is none
+      is_main = joint == @built and next_rise is none
       <Figure x={@arm.x(joint)} y={@scale.y(level)} text="{level}" is_main={is_main}/>
     }
   </Gorge>

@@ -9,9 +9,9 @@ import ./own_half { OwnHalf }
 pub view SpanPanel(id: Str, sight: Sight, partner: Str, target: UnitCount?) {
   var chosen: Rise? = none
   live unit_name = sight.half.unit_name
-  live planned = if sight.placed is none { @chosen } else { sight.placed }
+  live next_rise = if sight.placed is none { @chosen } else { sight.placed }
 
-  <OwnHalf sight={sight} plan={@planned} target={target}/>
+  <OwnHalf sight={sight} next_rise={@next_rise} target={target}/>
   <div class="controls">
     <header>
       <h2>"Your tip is at " <b>{@unit_name.amount(sight.half.tip())}</b></h2>
@@ -46,7 +46,7 @@ pub view SpanPanel(id: Str, sight: Sight, partner: Str, target: UnitCount?) {
     if target is some(end) and not sight.can_reach(end) {
       <p class="alert warning" role="alert">"The target is out of your reach."</p>
     } else if target is some(end)
-        and @planned is some(rise)
+        and @next_rise is some(rise)
         and not sight.can_reach_after(rise, end) {
       <p class="alert warning" role="alert">"This span would put the target out of your reach."</p>
     }
