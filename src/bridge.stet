@@ -51,7 +51,10 @@ pub fn Bridge.is_fresh(self, spans: Int) -> Bool { self == Bridge(@deal) and @de
 
 pub fn Bridge.is_finished(self) -> Bool { @rounds.size == @deal.spans }
 
-fn Bridge.has_placed(self, side: Side) -> Bool { @placed is some(placed) and placed.side == side }
+// That builder's span for this round, while it waits for their partner's.
+fn Bridge.placed_by(self, side: Side) -> Rise? {
+  if @placed is some(placed) and placed.side == side { placed.rise } else { none }
+}
 
 // The height of the end of one half, in its own units.
 fn Bridge.tip(self, side: Side) -> Int {
@@ -67,7 +70,8 @@ fn Bridge.gap(self) -> Int {
 }
 
 pub fn Bridge.place(edit self, side: Side, round: Int, rise: Rise) {
-  claim succeeds == (not old @is_finished() and round == old @round() and not old @has_placed(side))
+  claim succeeds
+    == (not old @is_finished() and round == old @round() and old @placed_by(side) is none)
   claim if fails { identical(self, old self) }
   claim if succeeds { @follows(old self, side) }
   claim if succeeds and old @placed is none { @placed == Placed { side, rise } }
@@ -76,7 +80,7 @@ pub fn Bridge.place(edit self, side: Side, round: Int, rise: Rise) {
   }
 
   @check_round(:move, round)
-  if @has_placed(side) {
+  if @placed_by(side) is not none {
     fail calls.invalid("You've already placed this span. Take it back if you want to change it.")
   }
 
@@ -95,10 +99,10 @@ pub fn Bridge.place(edit self, side: Side, round: Int, rise: Rise) {
 pub fn Bridge.take_back(edit self, side: Side, round: Int) {
   claim @follows(old self, side)
   claim succeeds == (not old @is_finished() and round == old @round())
-  claim if succeeds { not @has_placed(side) }
+  claim if succeeds { @placed_by(side) is none }
 
   @check_round(:take_back, round)
-  if @has_placed(side) { @placed = none }
+  if @placed_by(side) is not none { @placed = none }
 }
 
 // Whether one move by `mover` may turn `earlier` into this. The store asks it of every change.
@@ -149,10 +153,6 @@ fn Bridge.spans_follow(self, earlier: Bridge, mover: Side) -> Bool {
   @rounds[..@rounds.size - 1] == earlier.rounds
     and partners_span == newest.rise(mover.other())
     and @placed is none
-}
-
-fn Bridge.placed_by(self, side: Side) -> Rise? {
-  if @placed is some(placed) and placed.side == side { placed.rise } else { none }
 }
 
 // Whatever the deal, there are legal moves that finish the bridge with no miss at all. Nothing but

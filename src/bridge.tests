@@ -39,7 +39,7 @@ test "a builder takes back only their own span, and only until it's built" {
   var bridge = built([])
   bridge.place(:west, 1, 3)
   bridge.take_back(:east, 1)
-  expect bridge.has_placed(:west)
+  expect bridge.placed_by(:west) is not none
   bridge.take_back(:west, 1)
   bridge.place(:east, 1, 0)
   bridge.place(:west, 1, -2)

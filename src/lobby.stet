@@ -78,9 +78,11 @@ Hosting is backend.Change {
   }
 }
 
-// This keeps one person from piling up games that nobody plays.
+// This keeps one person from piling up games that nobody plays. The refusal spells the number out.
+const most_open_invitations = 10
+
 fn check_open_invitations(db: State, user: User) {
-  if access.seats(db, user).count(seat => seat.game.guest_id is none) >= 10 {
+  if access.seats(db, user).count(seat => seat.game.guest_id is none) >= most_open_invitations {
     fail calls.invalid("You have ten games waiting for a partner. Cancel one of them first.")
   }
 }

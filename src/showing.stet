@@ -23,7 +23,7 @@ pub fn Bridge.sight(self, side: Side) -> Sight {
     half: @half(side),
     placed: @placed_by(side),
     partner_unit_name: @deal.bank(side.other()).unit_name,
-    has_partner_placed: @has_placed(side.other()),
+    has_partner_placed: @placed_by(side.other()) is not none,
     readings: @surveys.map(survey => Reading {
       landmark: survey.landmark,
       round: survey.round,

@@ -1,6 +1,6 @@
 // The landmarks, and the two surveys that the builders share.
 import ../../share/sight { Sight }
-import ../../share/terms { Landmark }
+import ../../share/terms { Landmark, surveys_per_game }
 import ../../src/playing
 import ./landmark_art { LandmarkArt }
 
@@ -8,7 +8,7 @@ pub view SurveyPanel(id: Str, sight: Sight, partner: Str) {
   <section class="card stack surveys">
     <header>
       <h2>"Surveys"</h2>
-      <span class="badge">"{sight.surveys_left()} of 2 left"</span>
+      <span class="badge">"{sight.surveys_left()} of {surveys_per_game} left"</span>
     </header>
     <p class="muted">
       "You each get the same landmark's height, rounded down to your own unit. Taller landmarks give a sharper comparison."
