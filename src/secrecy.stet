@@ -1,5 +1,6 @@
 // Proves that the game's routes give away none of its secrets before the finish. Each proof calls
 // one route twice, with two different bridges in one game's place. Add a proof for each new route.
+// None needs a step, but many need `stet prove --thorough`, which saves its work in proofs/found.
 // Nothing calls this code. main.stet imports it so that it's proved.
 import server/backend { Now, User }
 import server/private_rows { Private }
@@ -117,10 +118,7 @@ pub fn survey_is_blind(worlds: Worlds, id: Text, round: Int, landmark: Landmark)
     fails nothing {
   claim result
 
-  alike =
-    worlds.change_alike((edit db) => playing.survey(worlds.user, edit db, id, round, landmark))
-  prove alike by { cases id == worlds.id }
-  alike
+  worlds.change_alike((edit db) => playing.survey(worlds.user, edit db, id, round, landmark))
 }
 
 pub fn agree_to_survey_is_blind(
@@ -131,11 +129,7 @@ pub fn agree_to_survey_is_blind(
 ) -> ProofOnly<Bool> fails nothing {
   claim result
 
-  alike = worlds.change_alike(
-    (edit db) => playing.agree_to_survey(worlds.user, edit db, id, round, shown)
-  )
-  prove alike by { cases id == worlds.id }
-  alike
+  worlds.change_alike((edit db) => playing.agree_to_survey(worlds.user, edit db, id, round, shown))
 }
 
 pub fn withdraw_suggestion_is_blind(worlds: Worlds, id: Text, round: Int) -> ProofOnly<Bool>
@@ -148,9 +142,7 @@ pub fn withdraw_suggestion_is_blind(worlds: Worlds, id: Text, round: Int) -> Pro
 pub fn abandon_is_blind(worlds: Worlds, id: Text) -> ProofOnly<Bool> fails nothing {
   claim result
 
-  alike = worlds.change_alike((edit db) => playing.abandon(worlds.user, edit db, id))
-  prove alike by { cases id == worlds.id }
-  alike
+  worlds.change_alike((edit db) => playing.abandon(worlds.user, edit db, id))
 }
 
 pub fn cancel_is_blind(worlds: Worlds, id: Text) -> ProofOnly<Bool> fails nothing {
@@ -176,9 +168,7 @@ pub fn send_height_is_blind(worlds: Worlds, now: Now, id: Text, round: Int) -> P
     fails nothing {
   claim result
 
-  alike = worlds.change_alike((edit db) => chat.send_height(worlds.user, now, edit db, id, round))
-  prove alike by { cases id == worlds.id }
-  alike
+  worlds.change_alike((edit db) => chat.send_height(worlds.user, now, edit db, id, round))
 }
 
 pub fn write_is_blind(
@@ -200,50 +190,37 @@ pub fn write_tip_is_blind(
 ) -> ProofOnly<Bool> fails nothing {
   claim result
 
-  alike =
-    worlds.change_alike((edit db) => notebook.write_tip(worlds.user, edit db, id, round, heard))
-  prove alike by { cases id == worlds.id }
-  alike
+  worlds.change_alike((edit db) => notebook.write_tip(worlds.user, edit db, id, round, heard))
 }
 
 pub fn fill_in_is_blind(worlds: Worlds, id: Text, round: Int) -> ProofOnly<Bool> fails nothing {
   claim result
 
-  alike = worlds.change_alike((edit db) => notebook.fill_in(worlds.user, edit db, id, round))
-  prove alike by { cases id == worlds.id }
-  alike
+  worlds.change_alike((edit db) => notebook.fill_in(worlds.user, edit db, id, round))
 }
 
 pub fn propose_is_blind(worlds: Worlds, id: Text, ends: Ends) -> ProofOnly<Bool> fails nothing {
   claim result
 
-  alike = worlds.change_alike((edit db) => planning.propose(worlds.user, edit db, id, ends))
-  prove alike by { cases id == worlds.id }
-  alike
+  worlds.change_alike((edit db) => planning.propose(worlds.user, edit db, id, ends))
 }
 
 pub fn agree_is_blind(worlds: Worlds, id: Text, ends: Ends) -> ProofOnly<Bool> fails nothing {
   claim result
 
-  alike = worlds.change_alike((edit db) => planning.agree(worlds.user, edit db, id, ends))
-  prove alike by { cases id == worlds.id }
-  alike
+  worlds.change_alike((edit db) => planning.agree(worlds.user, edit db, id, ends))
 }
 
 pub fn withdraw_is_blind(worlds: Worlds, id: Text, ends: Ends) -> ProofOnly<Bool> fails nothing {
   claim result
 
-  alike = worlds.change_alike((edit db) => planning.withdraw(worlds.user, edit db, id, ends))
-  prove alike by { cases id == worlds.id }
-  alike
+  worlds.change_alike((edit db) => planning.withdraw(worlds.user, edit db, id, ends))
 }
 
 pub fn drop_target_is_blind(worlds: Worlds, id: Text, ends: Ends) -> ProofOnly<Bool> fails nothing {
   claim result
 
-  alike = worlds.change_alike((edit db) => planning.drop_target(worlds.user, edit db, id, ends))
-  prove alike by { cases id == worlds.id }
-  alike
+  worlds.change_alike((edit db) => planning.drop_target(worlds.user, edit db, id, ends))
 }
 
 // ## Filling in
